@@ -1,0 +1,155 @@
+"""Splits a screenplay in Fountain's plain-text format into scenes, and measures them.
+
+This module stands alone: it needs only the standard library, and knows nothing of its callers.
+"""
+import itertools
+import re
+import textwrap
+import unicodedata
+
+LINES_PER_PAGE = 55
+
+# Characters to a line, in 12-point Courier with the usual margins.
+ACTION_WIDTH = 61
+DIALOGUE_WIDTH = 35
+PARENTHETICAL_WIDTH = 25
+
+SETTING = re.compile(r"(?:INT\.?/EXT|EXT\.?/INT|I/E|INT|EXT|EST)[. ]\s*", re.IGNORECASE)
+FORCED_HEADING = re.compile(r"\.[^\W_]")
+SCENE_NUMBER = re.compile(r"#([\w.-]+)#$")
+HEADING_DASH = re.compile(r" (?:--?|–|—) ")
+TITLE_KEY = re.compile(r"(?:title|credit|authors?|source|draft date|contact):", re.IGNORECASE)
+
+# A /* cut passage */ or a [[note]]. A note ends within its paragraph.
+HIDDEN = re.compile(r"/\*.*?\*/|\[\[(?:(?!\n\n).)*?\]\]", re.DOTALL)
+
+
+class ScriptError(ValueError):
+    """The script can't be measured."""
+
+
+class Scene:
+    def __init__(self, heading_line, position):
+        heading = unicodedata.normalize("NFC", " ".join(heading_line.lstrip(".").split()))
+        numbered = SCENE_NUMBER.search(heading)
+        self.number = numbered.group(1) if numbered else str(position)
+        self.heading = SCENE_NUMBER.sub("", heading).strip().upper()
+        self.location = _location(self.heading)
+        self.cast = set()
+        self.lines = 0
+
+
+class Screenplay:
+    def __init__(self, scenes, lines):
+        self.scenes = scenes
+        self.lines = lines
+
+
+def measure(text):
+    """Returns the Screenplay in `text`, or raises ScriptError."""
+    scenes = []
+    starts = []  # The line of the laid-out script on which each scene starts.
+    lines = 0
+    for paragraph in _paragraphs(_printed_lines(text)):
+        if lines:
+            lines += 1  # The blank line between paragraphs.
+
+        if _is_heading(paragraph[0]):
+            # Anything above the first heading, such as FADE IN:, is part of the first scene.
+            starts.append(lines if scenes else 0)
+            scenes.append(Scene(paragraph[0], len(scenes) + 1))
+            lines += _height(scenes[-1].heading, ACTION_WIDTH)
+        elif speaker := _speaker(paragraph):
+            if scenes:
+                scenes[-1].cast.add(speaker)
+            lines += 1 + sum(_dialogue_height(line) for line in paragraph[1:])
+        else:
+            lines += sum(_height(line.removeprefix("!"), ACTION_WIDTH) for line in paragraph)
+
+    if not scenes:
+        raise ScriptError("there's no scene heading, such as INT. KITCHEN - DAY")
+    _check_numbers(scenes)
+
+    for scene, start, end in zip(scenes, starts, starts[1:] + [lines]):
+        scene.lines = end - start
+    return Screenplay(scenes, lines)
+
+
+def _printed_lines(text):
+    """The script's lines, without the title page or anything else that isn't printed."""
+    lines = [line.strip() for line in text.removeprefix("\ufeff").strip().splitlines()]
+    if lines and TITLE_KEY.match(lines[0]):
+        lines = itertools.dropwhile(lambda line: line and not _is_heading(line), lines)
+
+    # A line that held only a note goes altogether, since a blank one would end its paragraph.
+    for line in HIDDEN.sub("\0", "\n".join(lines)).split("\n"):
+        shown = line.replace("\0", "").strip()
+        if not line or (shown and not _is_outline(shown)):
+            yield shown
+
+
+def _is_outline(line):
+    """Whether this is a section, a synopsis or a page break."""
+    return line.startswith(("#", "="))
+
+
+def _paragraphs(lines):
+    """Groups lines into paragraphs. A heading is always a paragraph by itself."""
+    paragraph = []
+    for line in lines:
+        # A heading in capitals counts even if the writer left out the blank line above it.
+        is_heading = _is_heading(line) and (not paragraph or line.isupper())
+        if paragraph and (is_heading or not line):
+            yield paragraph
+            paragraph = []
+
+        if is_heading:
+            yield [line]
+        elif line:
+            paragraph.append(line)
+
+    if paragraph:
+        yield paragraph
+
+
+def _is_heading(line):
+    return bool(SETTING.match(line) or FORCED_HEADING.match(line))
+
+
+def _location(heading):
+    """The place that the crew travels to: HOUSE, for INT. HOUSE - KITCHEN - DAY."""
+    setting = SETTING.match(heading)
+    return HEADING_DASH.split(heading[setting.end():] if setting else heading)[0]
+
+
+def _speaker(paragraph):
+    """The name of the character who speaks this paragraph, or None if it isn't dialogue."""
+    cue = paragraph[0]
+    if len(paragraph) < 2 or cue.startswith(("!", ">", "~")):
+        return None
+
+    name = " ".join(cue.removeprefix("@").removesuffix("^").partition("(")[0].split())
+    if cue.startswith("@") or (name.isupper() and not name.endswith(":")):
+        return unicodedata.normalize("NFC", name).upper()
+    return None
+
+
+def _dialogue_height(line):
+    is_parenthetical = line.startswith("(") and line.endswith(")")
+    return _height(line, PARENTHETICAL_WIDTH if is_parenthetical else DIALOGUE_WIDTH)
+
+
+def _height(line, width):
+    return max(1, len(textwrap.wrap(line, width)))
+
+
+def _check_numbers(scenes):
+    """A crew knows a scene by its number, so two scenes can't share one."""
+    headings = {}
+    for scene in scenes:
+        if scene.number in headings:
+            raise ScriptError(
+                f"two scenes are numbered {scene.number}: "
+                f"{headings[scene.number]} and {scene.heading}"
+            )
+        headings[scene.number] = scene.heading

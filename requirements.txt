@@ -1,0 +1,1 @@
+# files: legacy/scene_measurer.py

@@ -1,0 +1,37 @@
+// The older Python measurer, legacy/scene_measurer.py. measurer.py answers this port by calling it.
+
+// A parsed script, which stays in Python while its scenes are queried.
+pub foreign type Script
+
+pub type LinesPerPage = Size where it >= 1
+
+// A script is `lines / lines_per_page` pages long.
+pub data PageTotal { lines: Size, lines_per_page: LinesPerPage }
+
+pub data Scene {
+  index: Size,   // Its place in the script, from 0.
+  number: Text,  // What the crew calls it, such as 12A.
+  heading: Text,
+  location: Text,
+  cast: List<Text>,
+  lines: Size,
+}
+
+pub data Unmeasurable { reason: Text }
+
+pub port Measurer {
+  Script.parse(text: Str) -> Script fails Unmeasurable
+  Script.page_total(self) readonly -> PageTotal
+  Script.scene_count(self) readonly -> Size
+
+  Script.scene(self, index: Size) readonly -> Scene
+    guarded claim result.index == index
+}
+
+pub fn Script.scenes(self) -> List<Scene> {
+  claim every index, scene in result { scene.index == index }
+
+  var scenes = List<Scene>()
+  for index in 0..@scene_count() { scenes.push(@scene(index)) }
+  scenes
+}

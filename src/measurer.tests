@@ -1,0 +1,118 @@
+// These tests call the real Python.
+
+fn scenes_of(text: Str) -> List<Scene> { Script.parse(text).scenes() }
+fn lines_of(text: Str) -> List<Int> { scenes_of(text).map(scene => Int(scene.lines)) }
+
+test "a script is split at its headings" {
+  scenes = scenes_of("""
+    FADE IN:
+
+    INT. HOUSE - KITCHEN - DAY
+
+    Interior lights flicker.
+
+    ext. house -- night #1A#
+
+    INT./EXT. CAR - MOVING
+    ...and it won't start.
+    I/E BARN
+
+    .A DREAM
+    """)
+
+  expect scenes.map(scene => "{scene.number}|{scene.heading}|{scene.location}|{scene.lines}") == [
+    "1|INT. HOUSE - KITCHEN - DAY|HOUSE|6",
+    "1A|EXT. HOUSE -- NIGHT|HOUSE|2",
+    "3|INT./EXT. CAR - MOVING|CAR|4",
+    "4|I/E BARN|BARN|2",
+    "5|A DREAM|A DREAM|1",
+  ]
+}
+
+test "the cast is whoever speaks" {
+  scenes = scenes_of("""
+    INT. HALL - DAY
+
+    MARA (V.O.)
+    Hello.
+
+    @McCoy ^
+    Hello.
+
+    MARA (CONT'D)
+    Anyone?
+
+    BANG!
+
+    !THE DOOR
+    swings open on TOM.
+
+    CUT TO:
+    black.
+    """)
+
+  expect scenes[0].cast == ["MARA", "MCCOY"]
+}
+
+test "action, dialogue and parentheticals wrap at their own widths" {
+  expect lines_of("INT. A\n\n{"x".repeat(61)}") == [3]
+  expect lines_of("INT. A\n\n{"x".repeat(62)}") == [4]
+  expect lines_of("INT. A\n\nMARA\n{"x".repeat(35)}") == [4]
+  expect lines_of("INT. A\n\nMARA\n{"x".repeat(36)}") == [5]
+  expect lines_of("INT. A\n\nMARA\n({"x".repeat(23)})") == [4]
+  expect lines_of("INT. A\n\nMARA\n({"x".repeat(24)})") == [5]
+}
+
+test "what isn't printed takes no space" {
+  text = """
+    Title: Rain
+    Author: Ann
+
+    # Act one
+    = They meet.
+
+    INT. A [[find a place]]
+
+
+    MARA
+    [[softer?]]
+    Hello.
+
+    ===
+
+    /*
+    INT. CUT SCENE
+
+    TOM
+    Gone.
+    */
+    """
+
+  expect scenes_of(text) == scenes_of("INT. A\n\nMARA\nHello.")
+}
+
+test "a title page doesn't swallow a heading that's right below it" {
+  expect scenes_of("Title: Rain\nINT. A") == scenes_of("INT. A")
+}
+
+test "a byte-order mark and Windows line endings change nothing" {
+  expect scenes_of("\u{feff}INT. A\r\n\r\nMARA\r\nHello.\r\n")
+    == scenes_of("INT. A\n\nMARA\nHello.")
+}
+
+test "the page total counts every line" {
+  expect Script.parse("INT. A\n\nRain.\n\nINT. B").page_total()
+    == PageTotal { lines: 5, lines_per_page: 55 }
+}
+
+test "a script with no scenes is refused" {
+  expect Script.parse(each("", "Just some words.")) fails Unmeasurable {
+    reason: "there's no scene heading, such as INT. KITCHEN - DAY",
+  }
+}
+
+test "two scenes can't share a number" {
+  expect Script.parse("INT. A #2#\n\nINT. B") fails Unmeasurable {
+    reason: "two scenes are numbered 2: INT. A and INT. B",
+  }
+}
