@@ -1,7 +1,8 @@
-"""Splits a screenplay in Fountain's plain-text format into scenes, and measures them.
+"""Splits a screenplay in Fountain's plain-text format into scenes, and counts their eighths.
 
 This module stands alone: it needs only the standard library, and knows nothing of its callers.
 """
+import heapq
 import itertools
 import re
 import textwrap
@@ -37,6 +38,7 @@ class Scene:
         self.location = _location(self.heading)
         self.cast = set()
         self.lines = 0
+        self.eighths = 0
 
 
 class Screenplay:
@@ -72,7 +74,34 @@ def measure(text):
 
     for scene, start, end in zip(scenes, starts, starts[1:] + [lines]):
         scene.lines = end - start
+    _share_out_eighths(scenes, total=-(-8 * lines // LINES_PER_PAGE))
     return Screenplay(scenes, lines)
+
+
+def _share_out_eighths(scenes, total):
+    """Gives each scene at least one eighth, and makes the counts add up to `total` if they can.
+
+    Rounding each scene by itself would drift from the page total. So each is rounded down, and the
+    difference is settled an eighth at a time, with whichever scene that leaves nearest its true
+    length. If there are more scenes than eighths, each gets one, and the sum is too high.
+    """
+    for scene in scenes:
+        scene.eighths = max(1, 8 * scene.lines // LINES_PER_PAGE)
+
+    missing = total - sum(scene.eighths for scene in scenes)
+    step = 1 if missing > 0 else -1
+
+    def turn(index):
+        scene = scenes[index]
+        return step * (scene.eighths * LINES_PER_PAGE - 8 * scene.lines), index
+
+    queue = sorted(turn(index) for index in range(len(scenes)))
+    while missing and queue:
+        _, index = heapq.heappop(queue)
+        if scenes[index].eighths + step >= 1:
+            scenes[index].eighths += step
+            missing -= step
+            heapq.heappush(queue, turn(index))
 
 
 def _printed_lines(text):

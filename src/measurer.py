@@ -31,4 +31,5 @@ class Script:
             location=scene.location,
             cast=sorted(scene.cast),
             lines=scene.lines,
+            eighths=scene.eighths,
         )

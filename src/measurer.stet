@@ -15,6 +15,7 @@ pub data Scene {
   location: Text,
   cast: List<Text>,
   lines: Size,
+  eighths: Int,  // Not a narrower type, so that a bad count can be reported with its scene.
 }
 
 pub data Unmeasurable { reason: Text }

@@ -116,3 +116,47 @@ test "two scenes can't share a number" {
     reason: "two scenes are numbered 2: INT. A and INT. B",
   }
 }
+
+// A heading, a line of action and the blank line after each.
+type SceneLines = Int where 4 <= it <= 200
+
+// Returns the counts for a script whose scenes take these numbers of lines.
+fn eighths_of(sizes: [SceneLines]) -> List<Int> {
+  // The last scene has no blank line after it, so it gets another line of action.
+  text = sizes.map(size => "INT. A\n\n{"Rain.\n".repeat(size - 3)}").join("\n") + "Rain."
+  expect lines_of(text) == sizes.map(size => Int(size))
+  scenes_of(text).map(scene => scene.eighths)
+}
+
+test "a full page is eight eighths, and another line makes it nine" {
+  expect eighths_of([55]) == [8]
+  expect eighths_of([56]) == [9]
+}
+
+test "spare eighths go to the scenes that lost most by rounding down" {
+  expect eighths_of([15, 20, 20]) == [2, 3, 3]
+}
+
+test "very short scenes get their eighths from longer ones" {
+  expect eighths_of([4, 4, 4, 43]) == [1, 1, 1, 5]
+}
+
+test "the counts add up, unless there are more scenes than eighths" (
+  first: SceneLines,
+  rest: List<SceneLines>,
+) {
+  sizes = [first] + rest
+  counts = eighths_of(sizes)
+  expect counts.all(count => count >= 1)
+  expect counts.sum() == max((8 * sizes.sum(size => Int(size))).ceil_div(55), sizes.size)
+}
+
+type LongSceneLines = SceneLines where it >= 7
+
+test "with no very short scene, each count is within an eighth of its true length" (
+  first: LongSceneLines,
+  rest: List<LongSceneLines>,
+) {
+  sizes = ([first] + rest).map(size => SceneLines(size))
+  for index, count in eighths_of(sizes) { expect (count * 55 - sizes[index] * 8).abs() < 55 }
+}
