@@ -7,6 +7,7 @@ import ./measurer { PageTotal, Scene }
 
 // A script's scenes, with counts that have been accepted.
 pub type Breakdown { pub readonly scenes: List<Scene>, pub readonly page_total: PageTotal }
+  claim every index, scene in @scenes { scene.index == index }
   claim every scene in @scenes { scene.eighths >= 1 }
   claim covers_exactly(@scenes.sum(scene => scene.eighths), @page_total)
 
@@ -19,6 +20,7 @@ pub spec fn covers_exactly(eighths: Int, total: PageTotal) -> Bool {
 }
 
 pub fn Breakdown.accept(scenes: [Scene], page_total: PageTotal) -> Breakdown {
+  require every index, scene in scenes { scene.index == index }
   claim succeeds
     == (scenes.all(scene => scene.eighths >= 1)
       and covers_exactly(scenes.sum(scene => scene.eighths), page_total))
