@@ -21,8 +21,8 @@ SCENE_NUMBER = re.compile(r"#([\w.-]+)#$")
 HEADING_DASH = re.compile(r" (?:--?|–|—) ")
 TITLE_KEY = re.compile(r"(?:title|credit|authors?|source|draft date|contact):", re.IGNORECASE)
 
-# A /* cut passage */ or a [[note]]. A note ends within its paragraph.
-HIDDEN = re.compile(r"/\*.*?\*/|\[\[(?:(?!\n\n).)*?\]\]", re.DOTALL)
+CUT_PASSAGE = re.compile(r"/\*.*?\*/", re.DOTALL)
+NOTE = re.compile(r"\[\[(?:(?!\n\n|\[\[).)*?\]\]", re.DOTALL)  # It ends within its paragraph.
 
 
 class ScriptError(ValueError):
@@ -111,10 +111,17 @@ def _printed_lines(text):
         lines = itertools.dropwhile(lambda line: line and not _is_heading(line), lines)
 
     # A line that held only a note goes altogether, since a blank one would end its paragraph.
-    for line in HIDDEN.sub("\0", "\n".join(lines)).split("\n"):
+    for line in _mask_hidden("\n".join(lines)).split("\n"):
         shown = line.replace("\0", "").strip()
         if not line or (shown and not _is_outline(shown)):
             yield shown
+
+
+def _mask_hidden(text):
+    """Replaces each /* cut passage */ and [[note]] with a zero character."""
+    # Past the last */, each unclosed /* would cost a search to the end of the script.
+    before, close, after = text.rpartition("*/")
+    return NOTE.sub("\0", CUT_PASSAGE.sub("\0", before + close) + after)
 
 
 def _is_outline(line):

@@ -91,6 +91,10 @@ test "what isn't printed takes no space" {
   expect scenes_of(text) == scenes_of("INT. A\n\nMARA\nHello.")
 }
 
+test "notes and cuts that are never closed are printed, and don't slow the measurer" {
+  expect lines_of("INT. A\n\n{"/* x [[ y\n".repeat(20_000)}\nINT. B") == [20_003, 1]
+}
+
 test "a title page doesn't swallow a heading that's right below it" {
   expect scenes_of("Title: Rain\nINT. A") == scenes_of("INT. A")
 }
