@@ -4,6 +4,7 @@
 - **Is half a page "1/2" or "4/8"?** Crews often write 4/8, but the spec says "reduced", so it's printed as 1/2. Both are read.
 - **Where does the page total come from?** A text file has no pages, so it's the measurer's own: the lines of the laid-out script over the lines on a page. Eight times that, rounded up, is what the counts must add up to.
 - **Which scenes are "involved" in a wrong sum?** If the sum is too high, those counted longer than their lines run, and if it's too low, those counted shorter. If there are none of those, it's every scene.
+- **Who pays for very short scenes?** Each gets a whole eighth, and the sum has to be exact, so longer scenes give those eighths up. In a script with many very short scenes, a long one can be counted more than an eighth under its true length.
 - **What about a scene that's longer than the daily target?** It can't be on two days, so it gets a day of its own, marked as over the target.
 - **How many locations may one day have?** The spec gives no limit, so small locations share a day for as long as they fit under the target.
 
@@ -14,3 +15,15 @@
 4. Every scene is on exactly one shooting day.
 5. A day's printed total is the sum of its scenes' eighths.
 6. No day is over my target, unless it's one scene that's longer than the target by itself.
+
+## Other rules
+- A page has 55 lines. Action wraps at 61 characters, dialogue at 35 and parentheticals at 25, with one blank line between paragraphs. Dual dialogue counts as one speech after the other.
+- The title page, notes, cut passages, sections, synopses and forced page breaks take no space. A note or a cut that's never closed counts as ordinary text.
+- A scene starts at a line that begins with INT, EXT, EST, INT/EXT or I/E, or with one full stop. The line has to start a paragraph or be in capitals. Anything above the first heading is part of the first scene.
+- A scene's number is the one in its heading, as in `#12A#`, or else its place in the script. A script is refused if two scenes have the same number, or if it has no scenes.
+- A location is the heading up to its first dash with spaces around it, without INT or EXT, and in capitals. So INT. HOUSE - KITCHEN - DAY and EXT. HOUSE - NIGHT are one location.
+- A scene's cast is whoever speaks in it, voice-overs included. Someone who is only in the action isn't listed.
+- Each scene's eighths are rounded down, to no less than one. The difference from the page total is then settled an eighth at a time, with whichever scene that leaves nearest its true length.
+- A length leaves out a part that's zero, as in "2" and "3/8".
+- A day may reach the target exactly. A location that fits in one day is never split.
+- A day is filled with whatever fits and calls the fewest extra actors, from its own location first. Day and night scenes may share a day.
