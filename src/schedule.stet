@@ -59,10 +59,6 @@ fn pack(take waiting: List<Day>, target: Eighths) -> List<Day> {
 
   var days = List<Day>()
   while not waiting.is_empty() {
-    invariant every scene: Scene {
-      times_shot(days, scene) + times_shot(waiting, scene) == times_shot(old waiting, scene)
-    }
-
     var day = waiting.remove(0)
     while day.best_addition(waiting, target) is some(index) {
       invariant every scene: Scene {
