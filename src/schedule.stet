@@ -7,6 +7,11 @@ import ./measurer { Scene }
 pub type Day { pub readonly scenes: List<Scene>, pub readonly total: Eighths, cast: Set<Text> }
   claim @scenes.size > 0
   claim @total == @scenes.sum(scene => scene.eighths)
+  claim every name: Text { @cast.has(name) == speaks_in(@scenes, name) }
+
+pub spec fn speaks_in(scenes: [Scene], name: Text) -> Bool {
+  scenes.any(scene => scene.cast.has(name))
+}
 
 // Packs each location's scenes into days, and then joins the days that are short enough to share.
 // So a location that fits in one day is never split.
@@ -103,4 +108,12 @@ fn Day.add(edit self, part: Day) {
 }
 
 // Everyone who is called that day, in alphabetical order.
-pub fn Day.cast_list(self) -> List<Text> { @cast.keys().sorted() }
+pub fn Day.cast_list(self) -> List<Text> {
+  claim every name: Text {
+    result.count_of(name) == if speaks_in(@scenes, name) { 1 } else { 0 }
+  }
+
+  claim result.is_sorted()
+
+  @cast.keys().sorted()
+}
