@@ -14,22 +14,39 @@ pub spec fn speaks_in(scenes: [Scene], name: Text) -> Bool {
 }
 
 // Packs each location's scenes into days, and then joins the days that are short enough to share.
-// So a location that fits in one day is never split.
 pub fn plan(script: Breakdown, target: Eighths) -> List<Day> {
   // Each of the script's scenes is shot once, and nothing else is shot.
   claim every scene in script.scenes { times_shot(result, scene) == 1 }
   claim every scene: Scene { times_shot(result, scene) == script.scenes.count_of(scene) }
   claim every day in result { keeps_to(day, target) }
 
+  // A location that fits in one day is never split.
+  claim every location: Text {
+    if length_at(script.scenes, location) <= target { days_at(result, location) <= 1 }
+  }
+
   by_location = script.scenes.group_by(scene => scene.location)
   var days = List<Day>()
-  for _, scenes in by_location {
+  for place, scenes in by_location {
     invariant every scene: Scene {
       times_shot(days, scene)
         == if _rest.has(scene.location) { 0 } else { script.scenes.count_of(scene) }
     }
 
-    days.append(pack(day_for_each(scenes), target))
+    invariant every location: Text {
+      if _rest.has(location) { days_at(days, location) == 0 }
+    }
+
+    invariant every location: Text {
+      if length_at(script.scenes, location) <= target { days_at(days, location) <= 1 }
+    }
+
+    packed = pack(day_for_each(scenes), target)
+    prove scenes.sum(scene => scene.eighths) == length_at(script.scenes, place)
+    prove every location: Text { location == place or days_at(packed, location) == 0 }
+    prove if length_at(script.scenes, place) <= target { days_at(packed, place) <= 1 }
+    prove days_at(days, place) == 0
+    days.append(packed)
   }
 
   pack(days, target)
@@ -39,6 +56,10 @@ fn day_for_each(scenes: [Scene]) -> List<Day> {
   proved require every scene in scenes { scene.eighths >= 1 }
   claim every scene: Scene { times_shot(result, scene) == scenes.count_of(scene) }
   claim every day in result { day.scenes.size == 1 }
+  claim length_of(result) == scenes.sum(scene => scene.eighths)
+  claim every location: Text {
+    days_at(result, location) == scenes.count(scene => scene.location == location)
+  }
 
   var days = List<Day>()
   for index, next in scenes {
@@ -54,6 +75,17 @@ pub spec fn times_shot(days: [Day], scene: Scene) -> Int {
   days.sum(day => day.scenes.count_of(scene))
 }
 
+// How many of the days have a scene at this location.
+pub spec fn days_at(days: [Day], location: Text) -> Int {
+  days.count(day => day.scenes.any(scene => scene.location == location))
+}
+
+pub spec fn length_at(scenes: [Scene], location: Text) -> Int {
+  scenes.filter(scene => scene.location == location).sum(scene => scene.eighths)
+}
+
+pub spec fn length_of(days: [Day]) -> Int { days.sum(day => day.total) }
+
 spec fn keeps_to(day: Day, target: Int) -> Bool { day.total <= target or day.scenes.size == 1 }
 
 // Starts a day with the first part that's waiting, and adds others to it until no more fit.
@@ -61,15 +93,34 @@ fn pack(take waiting: List<Day>, target: Eighths) -> List<Day> {
   proved require every part in waiting { keeps_to(part, target) }
   claim every scene: Scene { times_shot(result, scene) == times_shot(old waiting, scene) }
   claim every day in result { keeps_to(day, target) }
+  claim every location: Text { days_at(result, location) <= days_at(old waiting, location) }
+  claim length_of(result) == length_of(old waiting)
+  claim if length_of(old waiting) <= target { result.size <= 1 }
 
   var days = List<Day>()
   while not waiting.is_empty() {
+    invariant every location: Text {
+      days_at(days, location) + days_at(waiting, location) <= days_at(old waiting, location)
+    }
+
+    invariant length_of(days) + length_of(waiting) == length_of(old waiting)
+    invariant if length_of(old waiting) <= target {
+      days.is_empty() or days.size == 1 and waiting.is_empty()
+    }
+
     var day = waiting.remove(0)
     while day.best_addition(waiting, target) is some(index) {
       invariant every scene: Scene {
         times_shot(days, scene) + day.scenes.count_of(scene) + times_shot(waiting, scene)
           == times_shot(old waiting, scene)
       }
+
+      invariant every location: Text {
+        days_at(days, location) + days_at([day], location) + days_at(waiting, location)
+          <= days_at(old waiting, location)
+      }
+
+      invariant length_of(days) + day.total + length_of(waiting) == length_of(old waiting)
 
       day.add(waiting.remove(index))
     }
@@ -85,6 +136,10 @@ fn pack(take waiting: List<Day>, target: Eighths) -> List<Day> {
 fn Day.best_addition(self, waiting: [Day], target: Eighths) -> Size? {
   claim if result is some(index) {
     index < waiting.size and @total + waiting[index].total <= target
+  }
+
+  claim if result is none {
+    every part in waiting { @total + part.total > target }
   }
 
   var best: Size? = none, best_cost = (0, 0)
