@@ -19,13 +19,19 @@ pub fn plan(script: Breakdown, target: Eighths) -> List<Day> {
   claim every scene in script.scenes { times_shot(result, scene) == 1 }
   claim every scene: Scene { times_shot(result, scene) == script.scenes.count_of(scene) }
   claim every day in result { keeps_to(day, target) }
+  claim length_of(result) == script.scenes.sum(scene => scene.eighths)
 
   // A location that fits in one day is never split.
   claim every location: Text {
     if length_at(script.scenes, location) <= target { days_at(result, location) <= 1 }
   }
 
+  // No two days could have been one.
+  claim is_compact(result, target)
+
   by_location = script.scenes.group_by(scene => scene.location)
+  proof sum_by_groups(script.scenes, scene => scene.location, by_location, scene => scene.eighths)
+
   var days = List<Day>()
   for place, scenes in by_location {
     invariant every scene: Scene {
@@ -40,6 +46,10 @@ pub fn plan(script: Breakdown, target: Eighths) -> List<Day> {
     invariant every location: Text {
       if length_at(script.scenes, location) <= target { days_at(days, location) <= 1 }
     }
+
+    invariant length_of(days)
+        + _rest.entry_list().sum(group => group.value.sum(scene => scene.eighths))
+      == script.scenes.sum(scene => scene.eighths)
 
     packed = pack(day_for_each(scenes), target)
     prove scenes.sum(scene => scene.eighths) == length_at(script.scenes, place)
@@ -86,6 +96,12 @@ pub spec fn length_at(scenes: [Scene], location: Text) -> Int {
 
 pub spec fn length_of(days: [Day]) -> Int { days.sum(day => day.total) }
 
+pub spec fn is_compact(days: [Day], target: Int) -> Bool {
+  every later in 0..days.size {
+    every earlier in 0..later { days[earlier].total + days[later].total > target }
+  }
+}
+
 spec fn keeps_to(day: Day, target: Int) -> Bool { day.total <= target or day.scenes.size == 1 }
 
 // Starts a day with the first part that's waiting, and adds others to it until no more fit.
@@ -96,6 +112,7 @@ fn pack(take waiting: List<Day>, target: Eighths) -> List<Day> {
   claim every location: Text { days_at(result, location) <= days_at(old waiting, location) }
   claim length_of(result) == length_of(old waiting)
   claim if length_of(old waiting) <= target { result.size <= 1 }
+  claim is_compact(result, target)
 
   var days = List<Day>()
   while not waiting.is_empty() {
@@ -106,6 +123,11 @@ fn pack(take waiting: List<Day>, target: Eighths) -> List<Day> {
     invariant length_of(days) + length_of(waiting) == length_of(old waiting)
     invariant if length_of(old waiting) <= target {
       days.is_empty() or days.size == 1 and waiting.is_empty()
+    }
+
+    invariant is_compact(days, target)
+    invariant every full in days {
+      every part in waiting { full.total + part.total > target }
     }
 
     var day = waiting.remove(0)
@@ -121,6 +143,10 @@ fn pack(take waiting: List<Day>, target: Eighths) -> List<Day> {
       }
 
       invariant length_of(days) + day.total + length_of(waiting) == length_of(old waiting)
+      invariant every full in days { full.total + day.total > target }
+      invariant every full in days {
+        every part in waiting { full.total + part.total > target }
+      }
 
       day.add(waiting.remove(index))
     }
