@@ -69,3 +69,90 @@ test "read back, the board has each scene once, and its lengths add up" (
   expect script_sum == (8 * text.lines().size).ceil_div(55)
   expect board.ends_with("Script pages: {lengths.format(script_sum)}\n")
 }
+
+// Names that could break a line, a column or a terminal, or pass for another part of the board.
+table OddName  | text: Str                  | on_strip: Str               | in_list: Str {
+  plain        | "BARN"                     | "BARN"                      | "BARN"
+  accented     | "ZOE\u{308}"               | "ZOE\u{308}"                | "ZOE\u{308}"
+  wide         | "東京 🎬"                  | "東京 🎬"                   | "東京 🎬"
+  like_a_total | "Pages: 9"                 | "Pages: 9"                  | "Pages: 9"
+  two_lines    | "A\n\nB"                   | "A\u{fffd}\u{fffd}B"        | "A\u{fffd}\u{fffd}B"
+  other_breaks | "C\u{2028}\u{85}\r"        | "C\u{fffd}\u{fffd}\u{fffd}" | "C\u{fffd}\u{fffd}\u{fffd}"
+  escape       | "\x1b[2J\t"                | "\u{fffd}[2J\u{fffd}"       | "\u{fffd}[2J\u{fffd}"
+  override     | "\u{202e}D"                | "\u{fffd}D"                 | "\u{fffd}D"
+  marks        | "E\u{200e}\u{200f}\u{61c}" | "E"                         | "E\u{fffd}\u{fffd}\u{fffd}"
+}
+
+type SmallCount = Int where 1 <= it <= 100
+data OddScene { suffix: OddName?, place: OddName, cast: List<OddName>, eighths: SmallCount }
+
+fn odd_breakdown(drawn: [OddScene]) -> Breakdown {
+  var scenes = List<Scene>()
+  for index, odd in drawn {
+    scenes.push(Scene {
+      index,
+      number: "{index}#{odd.suffix?.text else ""}",
+      heading: "INT. {odd.place.text}",
+      location: odd.place.text,
+      cast: odd.cast.map(name => "{name.text}"),
+      lines: odd.eighths,
+      eighths: odd.eighths,
+    })
+  }
+
+  total = measurer.PageTotal { lines: scenes.sum(scene => scene.lines), lines_per_page: 8 }
+  Breakdown.accept(scenes, total)
+}
+
+fn odd_list(names: [OddName]) -> Text { names.map(name => name.in_list).join(", ") }
+
+// The strips as the library's table lays them out.
+fn odd_strips(drawn: [OddScene]) -> List<Text> {
+  rows = List.filled_by(drawn.size, index => {
+    odd = drawn[index]
+    cells: List<Text> = [
+      "{index}#{odd.suffix?.on_strip else ""}",
+      "INT. {odd.place.on_strip}",
+      lengths.format(odd.eighths),
+      odd_list(odd.cast),
+    ]
+    cells
+  })
+
+  unicode.format_table(rows, [:left, :left, :right]).lines().map(row => "  {row}")
+}
+
+test "whatever the names, each day lists its own strips, cast and total" (
+  drawn: List<OddScene>,
+  target: SmallCount,
+) {
+  strips = odd_strips(drawn)
+  blocks = strip_board(odd_breakdown(drawn), target).split_text("\n\n").map(block => "{block}")
+
+  var shot = List<Int>()
+  for index, block in blocks[..blocks.size - 1] {
+    lines = block.lines()
+    numbers = lines.filter_map(line => line.trim().cut('#').0.to_int())
+    scenes = numbers.map(number => drawn[number])
+    places = Set.of(scenes.map(scene => scene.place)).keys()
+    cast = Set.of(scenes.flat_map(scene => scene.cast)).keys().sorted_by(name => name.text)
+    total = scenes.sum(scene => Int(scene.eighths))
+    warning = if total > target { " (one scene, over the target)" } else { "" }
+
+    var expected: List<Text> = ["DAY {index + 1}: {odd_list(places)}"]
+    expected.append(numbers.map(number => strips[number]))
+    if not cast.is_empty() { expected.push("  Cast: {odd_list(cast)}") }
+    expected.push("  Pages: {lengths.format(total)}{warning}")
+    expect block == expected.join("\n")
+    expect total <= target or scenes.size == 1
+    shot.extend(numbers)
+  }
+
+  expect shot.sorted() == List.filled_by(drawn.size, index => index)
+  expect blocks[blocks.size - 1] == """
+    {drawn.size.with_noun("scene")} in {(blocks.size - 1).with_noun("day")}
+    Daily target: {lengths.format(target)}
+    Script pages: {lengths.format(drawn.sum(scene => Int(scene.eighths)))}
+
+    """
+}
