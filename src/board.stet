@@ -7,21 +7,69 @@ import ./measurer { Scene }
 import ./schedule { Day }
 
 pub fn strip_board(script: Breakdown, target: Eighths) -> Text {
+  claim result.line_list()
+    == written_board(script, schedule.plan(script, target), target, Columns.fitting(script.scenes))
+
+  // No scene goes missing, and nothing in a script can put an escape code on the board.
+  claim every scene in script.scenes {
+    result.line_list().has(written_strip(scene, Columns.fitting(script.scenes)))
+  }
+
+  claim every byte in result.bytes { byte == '\n' or byte >= ' ' and byte != 127 }
+
   days = schedule.plan(script, target)
   columns = Columns.fitting(script.scenes)
 
   var lines = List<Text>()
-  for index, day in days { lines.append(day_lines(index + 1, day, target, columns)) }
-  lines.append(summary(script, days, target))
+  for index, day in days {
+    invariant lines == written_days(days[..index], target, columns)
+    invariant every done in days[..index] {
+      every scene in done.scenes { lines.has(written_strip(scene, columns)) }
+    }
 
-  var board = ""
-  for line in lines { board.add("{line}\n") }
-  board
+    invariant every line in lines { is_one_line(line) }
+
+    lines.append(day_lines(index + 1, day, target, columns))
+  }
+
+  prove every scene in script.scenes {
+    any day in days { day.scenes.has(scene) }
+  }
+
+  lines.append(summary(script, days, target))
+  text_of(lines)
+}
+
+fn text_of(lines: [Text]) -> Text {
+  proved require every line in lines { is_one_line(line) }
+  claim result.bytes.line_list() == lines
+  claim every byte in result.bytes { byte == '\n' or byte >= ' ' and byte != 127 }
+
+  var text = ""
+  for index, line in lines {
+    invariant text == lines[..index].flat_map(each => each.bytes + "\n")
+
+    text.add("{line}\n")
+  }
+
+  proof lines_read_back(lines)
+  text
 }
 
 fn day_lines(number: Int, day: Day, target: Eighths, columns: Columns) -> List<Text> {
+  claim result == written_day(number, day, target, columns)
+  claim every scene in day.scenes { result.has(written_strip(scene, columns)) }
+  claim every line in result { is_one_line(line) }
+
   var lines: List<Text> = [day_heading(number, day)]
-  for scene in day.scenes { lines.push(strip(scene, columns)) }
+  for index, scene in day.scenes {
+    invariant lines
+      == [written_heading(number, day)]
+        + day.scenes[..index].map(each => written_strip(each, columns))
+    invariant every line in lines { is_one_line(line) }
+
+    lines.push(strip(scene, columns))
+  }
 
   cast = day.cast_list()
   if not cast.is_empty() { lines.push("  Cast: {listed(cast)}") }
@@ -33,16 +81,24 @@ fn day_lines(number: Int, day: Day, target: Eighths, columns: Columns) -> List<T
 }
 
 fn day_heading(number: Int, day: Day) -> Text {
+  claim result == written_heading(number, day)
+  claim is_one_line(result)
+
   "DAY {number}: {listed(Set.of(day.scenes.map(scene => scene.location)).keys())}"
 }
 
 fn day_total(day: Day) -> Text {
   claim result == "Pages: ".bytes + lengths.written(day.scenes.sum(scene => scene.eighths))
+  claim is_one_line(result)
 
   "Pages: {lengths.format(day.total)}"
 }
 
 fn summary(script: Breakdown, days: [Day], target: Eighths) -> List<Text> {
+  proved require schedule.length_of(days) == script.scenes.sum(scene => scene.eighths)
+  claim result == written_summary(script, days.size, target)
+  claim every line in result { is_one_line(line) }
+
   [
     "{script.scenes.size.with_noun("scene", "scenes")} in {days.size.with_noun("day", "days")}",
     "Daily target: {lengths.format(target)}",
@@ -109,6 +165,8 @@ fn listed(names: [Text]) -> Text {
   printf.replace_control_chars(names.join(", "))
 }
 
+// What the claims say is printed, from here on.
+
 // It has no line break, or any other of ASCII's control characters.
 spec fn is_one_line(text: [u8]) -> Bool {
   every byte in text { byte >= ' ' and byte != 127 }
@@ -129,4 +187,57 @@ spec fn written_strip(scene: Scene, columns: Columns) -> [u8] {
     + " ".repeat(columns.length - length.size)
     + length
     + cast
+}
+
+spec fn written_board(script: Breakdown, days: [Day], target: Int, columns: Columns) -> [List<u8>] {
+  written_days(days, target, columns) + written_summary(script, days.size, target)
+}
+
+spec fn written_days(days: [Day], target: Int, columns: Columns) -> [List<u8>] {
+  last = days.last() else return []
+  written_days(days[..days.size - 1], target, columns)
+    + written_day(days.size, last, target, columns)
+}
+
+spec fn written_day(number: Int, day: Day, target: Int, columns: Columns) -> [List<u8>] {
+  total = day.scenes.sum(scene => scene.eighths)
+  warning = if total > target { " (one scene, over the target)" } else { "" }
+  [written_heading(number, day)]
+    + day.scenes.map(scene => written_strip(scene, columns))
+    + (if day.cast_list().is_empty() { [] } else { ["  Cast: ".bytes + listed(day.cast_list())] })
+    + ["  Pages: ".bytes + lengths.written(total) + warning, []]
+}
+
+spec fn written_heading(number: Int, day: Day) -> [u8] {
+  "DAY ".bytes
+    + signed_decimal(number)
+    + ": "
+    + listed(Set.of(day.scenes.map(scene => scene.location)).keys())
+}
+
+spec fn written_summary(script: Breakdown, days: Int, target: Int) -> [List<u8>] {
+  [
+    counted(script.scenes.size, "scene") + " in " + counted(days, "day"),
+    "Daily target: ".bytes + lengths.written(target),
+    "Script pages: ".bytes
+      + lengths.written((8 * script.page_total.lines).ceil_div(script.page_total.lines_per_page)),
+  ]
+}
+
+spec fn counted(count: Int, noun: [u8]) -> [u8] {
+  decimal_with_commas(count) + " " + noun + if count == 1 { "" } else { "s" }
+}
+
+proof fn lines_read_back(lines: [Text]) {
+  require every line in lines { is_one_line(line) }
+  claim lines.flat_map(line => line.bytes + "\n").line_list() == lines
+
+  if lines.size > 0 {
+    lines_read_back(lines[1..])
+    rest = lines[1..].flat_map(line => line.bytes + "\n")
+    text = lines[0].bytes + "\n" + rest
+    prove lines.flat_map(line => line.bytes + "\n") == text
+    prove text.find_or_end('\n') == lines[0].size
+    prove text.line_list() == [lines[0].bytes] + rest.line_list()
+  }
 }

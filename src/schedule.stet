@@ -6,6 +6,7 @@ import ./measurer { Scene }
 // Scenes that are shot on the same day, in order. While planning, it may be only part of a day.
 pub type Day { pub readonly scenes: List<Scene>, pub readonly total: Eighths, cast: Set<Text> }
   claim @scenes.size > 0
+  claim every scene in @scenes { scene.eighths >= 1 }
   claim @total == @scenes.sum(scene => scene.eighths)
   claim every name: Text { @cast.has(name) == speaks_in(@scenes, name) }
 
