@@ -6,7 +6,7 @@ import io
 import ./board
 import ./breakdown { Breakdown, Refusal }
 import ./lengths { Eighths }
-import ./measurer { Script }
+import ./measurer { Measurer, Script }
 
 // Measures a screenplay's scenes in eighths of a page, and prints a strip board of shooting days.
 data Options {
@@ -26,12 +26,40 @@ Target is FromText {
   misfit = "must be a length of at least 1/8, such as 5 or \"4 3/8\""
 
   fn read(text: Str) -> Target? {
+    claim if lengths.parse(text) is some(length) and length >= 1 {
+      result is some(target) and target.length == length
+    } else {
+      result is none
+    }
+
     length = try lengths.parse(text)
     if length == 0 { none } else { Target { length } }
   }
 }
 
+// The only other thing that's printed on standard output is the command's help.
+claim never uses Stdout except [run, cli.read, cli.report]
+
 fn run(options: Options) {
+  // The measurer is given the file's text, and the counts that are checked are its own.
+  claim before Measurer.parse(text) { last io.read_text returned given and given == text }
+  claim before Breakdown.accept(scenes, page_total) {
+    (last Script.scenes returned measured and measured == scenes)
+      and (last Measurer.page_total returned total and total == page_total)
+  }
+
+  // It prints the board for the accepted counts and the user's target, and nothing else.
+  claim before board.strip_board(accepted, target) {
+    target == options.target.length
+      and (last Breakdown.accept returned checked and checked == accepted)
+  }
+
+  claim before io.write_stdout(output) { last board.strip_board returned text and text == output }
+  claim never uses Stdout except [io.write_stdout]
+  claim if succeeds {
+    last board.strip_board returned text and io.printed() == text.bytes
+  }
+
   text = io.read_text(options.script.path())
   script = Script.parse(text)
   accepted = Breakdown.accept(script.scenes(), script.page_total())
@@ -70,6 +98,12 @@ fn stop(exit_code: u8, message: Str) -> u8 {
 }
 
 fn main() -> u8 {
+  claim before run(options) {
+    last cli.read<Options> returned given and identical(given, options)
+  }
+
+  claim if run called { (result == 0) == (run returned _) }
+
   options = cli.read<Options>("eighths") catch e { return cli.report(e) }
   run(options) catch failure {
     return match failure {

@@ -32,6 +32,12 @@ pub port Measurer {
 pub fn Script.scenes(self) -> List<Scene> {
   claim every index, scene in result { scene.index == index }
 
+  // These are all of the measurer's scenes, just as it gave them.
+  claim last Measurer.scene_count returned count and count == result.size
+  claim every scene in result {
+    any Measurer.scene(_, _) returned given { given == scene }
+  }
+
   var scenes = List<Scene>()
   for index in 0..@scene_count() { scenes.push(@scene(index)) }
   scenes
