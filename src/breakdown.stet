@@ -25,6 +25,7 @@ pub fn Breakdown.accept(scenes: [Scene], page_total: PageTotal) -> Breakdown {
     == (scenes.all(scene => scene.eighths >= 1)
       and covers_exactly(scenes.sum(scene => scene.eighths), page_total))
   claim if succeeds { result.scenes == scenes and result.page_total == page_total }
+  claim if fails Refusal(refused) { refusal(scenes, page_total) == some(refused) }
 
   if refusal(scenes, page_total) is some(reason) { fail reason }
   Breakdown { scenes, page_total }
@@ -39,6 +40,20 @@ fn refusal(scenes: [Scene], page_total: PageTotal) -> Refusal? {
 
   claim every scene in scenes {
     if scene.eighths < 1 { result is some(refused) and refused.scenes.has(scene) }
+  }
+
+  // It gives the right reason, and for a wrong sum, the scenes that are off in the same direction.
+  claim if result is some(refused) { covers_exactly(refused.expected, page_total) }
+  claim if result is some(refused) {
+    match refused.fault {
+      :under_one_eighth => refused.scenes == scenes.filter(scene => scene.eighths < 1)
+      :sum_too_high => scenes.sum(scene => scene.eighths) > refused.expected
+        and refused.scenes
+          == some_or_all(scenes.filter(scene => excess(scene, page_total) > 0), scenes)
+      :sum_too_low => scenes.sum(scene => scene.eighths) < refused.expected
+        and refused.scenes
+          == some_or_all(scenes.filter(scene => excess(scene, page_total) < 0), scenes)
+    }
   }
 
   lines_per_page = page_total.lines_per_page
@@ -60,6 +75,15 @@ fn refusal(scenes: [Scene], page_total: PageTotal) -> Refusal? {
 
   // If no scene is off that way, the lines themselves don't add up, and any scene could be why.
   Refusal { fault, expected, scenes: if involved.is_empty() { copy scenes } else { involved } }
+}
+
+// How much longer a scene's count is than its lines run, in eighths of a line.
+spec fn excess(scene: Scene, total: PageTotal) -> Int {
+  scene.eighths * total.lines_per_page - 8 * scene.lines
+}
+
+spec fn some_or_all(chosen: [Scene], scenes: [Scene]) -> [Scene] {
+  if chosen.is_empty() { scenes } else { chosen }
 }
 
 fn rounded_up(lines: Size, lines_per_page: measurer.LinesPerPage) -> Eighths {

@@ -6,7 +6,7 @@ import io
 import ./board
 import ./breakdown { Breakdown, Refusal }
 import ./lengths { Eighths }
-import ./measurer { Measurer, Script }
+import ./measurer { Measurer, Scene, Script }
 
 // Measures a screenplay's scenes in eighths of a page, and prints a strip board of shooting days.
 data Options {
@@ -71,6 +71,8 @@ fn run(options: Options) {
 data OutputLost { cause: io.Error }
 
 fn explanation(refusal: Refusal) -> Text {
+  claim every scene in refusal.scenes { names(result, scene) }
+
   total = "the script's page total of {lengths.format(refusal.expected)}"
   var text = match refusal.fault {
     :under_one_eighth => "every scene needs at least one eighth, and these don't have it:"
@@ -78,7 +80,9 @@ fn explanation(refusal: Refusal) -> Text {
     :sum_too_low => "the counts add up to less than {total}. These scenes are involved:"
   }
 
-  for scene in refusal.scenes {
+  for index, scene in refusal.scenes {
+    invariant every done in refusal.scenes[..index] { names(text, done) }
+
     count = if Eighths.of(scene.eighths) is some(length) {
       lengths.format(length)
     } else {
@@ -92,6 +96,10 @@ fn explanation(refusal: Refusal) -> Text {
   text
 }
 
+spec fn names(message: [u8], scene: Scene) -> Bool {
+  message.contains("\n  scene ".bytes + scene.number + ", " + scene.heading + ": ")
+}
+
 fn stop(exit_code: u8, message: Str) -> u8 {
   io.print_error("eighths: {message}")
   exit_code
@@ -103,6 +111,9 @@ fn main() -> u8 {
   }
 
   claim if run called { (result == 0) == (run returned _) }
+  claim after run(_) failed Refusal(refusal) {
+    any io.print_error(message) returned _ { message == "eighths: ".bytes + explanation(refusal) }
+  }
 
   options = cli.read<Options>("eighths") catch e { return cli.report(e) }
   run(options) catch failure {
