@@ -51,6 +51,7 @@ def measure(text):
     """Returns the Screenplay in `text`, or raises ScriptError."""
     scenes = []
     starts = []  # The line of the laid-out script on which each scene starts.
+    opening_cast = set()  # Those who speak above the first heading.
     lines = 0
     for paragraph in _paragraphs(_printed_lines(text)):
         if lines:
@@ -62,8 +63,7 @@ def measure(text):
             scenes.append(Scene(paragraph[0], len(scenes) + 1))
             lines += _height(scenes[-1].heading, ACTION_WIDTH)
         elif speaker := _speaker(paragraph):
-            if scenes:
-                scenes[-1].cast.add(speaker)
+            (scenes[-1].cast if scenes else opening_cast).add(speaker)
             lines += 1 + sum(_dialogue_height(line) for line in paragraph[1:])
         else:
             lines += sum(_height(line.removeprefix("!"), ACTION_WIDTH) for line in paragraph)
@@ -71,6 +71,7 @@ def measure(text):
     if not scenes:
         raise ScriptError("there's no scene heading, such as INT. KITCHEN - DAY")
     _check_numbers(scenes)
+    scenes[0].cast |= opening_cast
 
     for scene, start, end in zip(scenes, starts, starts[1:] + [lines]):
         scene.lines = end - start

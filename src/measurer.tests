@@ -54,6 +54,11 @@ test "the cast is whoever speaks" {
   expect scenes[0].cast == ["MARA", "MCCOY"]
 }
 
+test "someone who speaks above the first heading is in the first scene's cast" {
+  scenes = scenes_of("OVER BLACK\n\nIDA (V.O.)\nOnce.\n\nINT. A\n\nAL\nHello.\n\nINT. B")
+  expect scenes[0].cast == ["AL", "IDA"] and scenes[1].cast.is_empty()
+}
+
 test "action, dialogue and parentheticals wrap at their own widths" {
   expect lines_of("INT. A\n\n{"x".repeat(61)}") == [3]
   expect lines_of("INT. A\n\n{"x".repeat(62)}") == [4]
