@@ -107,14 +107,20 @@ def _share_out_eighths(scenes, total):
 
 def _printed_lines(text):
     """The script's lines, without the title page or anything else that isn't printed."""
-    lines = [line.strip() for line in text.removeprefix("\ufeff").strip().splitlines()]
+    lines = _without_hidden(line.strip() for line in text.removeprefix("\ufeff").splitlines())
+    lines = list(itertools.dropwhile(lambda line: not line, lines))
     if lines and TITLE_KEY.match(lines[0]):
         lines = itertools.dropwhile(lambda line: line and not _is_heading(line), lines)
 
+    return [line for line in lines if not _is_outline(line)]
+
+
+def _without_hidden(lines):
+    """The lines, without their notes and cut passages."""
     # A line that held only a note goes altogether, since a blank one would end its paragraph.
     for line in _mask_hidden("\n".join(lines)).split("\n"):
         shown = line.replace("\0", "").strip()
-        if not line or (shown and not _is_outline(shown)):
+        if shown or not line:
             yield shown
 
 

@@ -104,6 +104,16 @@ test "a title page doesn't swallow a heading that's right below it" {
   expect scenes_of("Title: Rain\nINT. A") == scenes_of("INT. A")
 }
 
+test "notes and cuts in or above the title page take no space, and hold no scenes" {
+  opening = each(
+    "[[second draft]]\nTitle: Rain",
+    "/* second draft */\n\nTitle: Rain",
+    "Title: Rain\n/*\nINT. CUT\n*/",
+    "Title: Rain\n/* old\n\nINT. CUT\n\nTOM\nGone.\n*/",
+  )
+  expect scenes_of("{opening}\n\nINT. A") == scenes_of("INT. A")
+}
+
 test "a byte-order mark and Windows line endings change nothing" {
   expect scenes_of("\u{feff}INT. A\r\n\r\nMARA\r\nHello.\r\n")
     == scenes_of("INT. A\n\nMARA\nHello.")
