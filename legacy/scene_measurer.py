@@ -23,6 +23,7 @@ TITLE_KEY = re.compile(r"(?:title|credit|authors?|source|draft date|contact):", 
 
 CUT_PASSAGE = re.compile(r"/\*.*?\*/", re.DOTALL)
 NOTE = re.compile(r"\[\[(?:(?!\n\n|\[\[).)*?\]\]", re.DOTALL)  # It ends within its paragraph.
+MASK = re.compile(r"(?<= )\0+ |\0+")  # Between two spaces, it takes one of them with it.
 
 
 class ScriptError(ValueError):
@@ -119,7 +120,7 @@ def _without_hidden(lines):
     """The lines, without their notes and cut passages."""
     # A line that held only a note goes altogether, since a blank one would end its paragraph.
     for line in _mask_hidden("\n".join(lines)).split("\n"):
-        shown = line.replace("\0", "").strip()
+        shown = MASK.sub("", line).strip()
         if shown or not line:
             yield shown
 
@@ -183,7 +184,7 @@ def _dialogue_height(line):
 
 
 def _height(line, width):
-    return max(1, len(textwrap.wrap(line, width)))
+    return max(1, len(textwrap.wrap(unicodedata.normalize("NFC", line), width)))
 
 
 def _check_numbers(scenes):

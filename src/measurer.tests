@@ -68,6 +68,18 @@ test "action, dialogue and parentheticals wrap at their own widths" {
   expect lines_of("INT. A\n\nMARA\n({"x".repeat(24)})") == [5]
 }
 
+test "a note between two words leaves one space" {
+  hidden = each("[[a]]", "/* a */", "[[a]][[b]]", "[[a]] /* b */")
+  expect lines_of("INT. A\n\n{"x".repeat(30)} {hidden} {"x".repeat(30)}") == [3]
+  expect lines_of("INT. A\n\n{"x".repeat(30)} {hidden} {"x".repeat(31)}") == [4]
+}
+
+test "an accented letter is one character, however it's encoded" {
+  letter = each("\u{e9}", "e\u{301}")
+  expect lines_of("INT. A\n\n{letter.repeat(61)}") == [3]
+  expect lines_of("INT. A\n\n{letter.repeat(62)}") == [4]
+}
+
 test "what isn't printed takes no space" {
   text = """
     Title: Rain
