@@ -1,4 +1,5 @@
 // These tests call the real Python.
+import ./drafts { Draft, Measured }
 
 fn scenes_of(text: Str) -> List<Scene> { Script.parse(text).scenes() }
 fn lines_of(text: Str) -> List<Int> { scenes_of(text).map(scene => Int(scene.lines)) }
@@ -190,4 +191,38 @@ test "with no very short scene, each count is within an eighth of its true lengt
 ) {
   sizes = ([first] + rest).map(size => SceneLines(size))
   for index, count in eighths_of(sizes) { expect (count * 55 - sizes[index] * 8).abs() < 55 }
+}
+
+// Settles the difference from the page total as NOTES.md says, by trying every scene each time.
+fn shared_out(sizes: [Int]) -> List<Int> {
+  total = max((8 * sizes.sum()).ceil_div(55), sizes.size)
+  var counts = sizes.map(size => max(8 * size / 55, 1))
+  while counts.sum() != total {
+    step = (total - counts.sum()).sign()
+    able = List.filled_by(sizes.size, index => index).filter(index => counts[index] + step >= 1)
+    nearest = able.min_by(index => ((counts[index] + step) * 55 - 8 * sizes[index]).abs())
+      else panic("the total has an eighth for each scene")
+    counts[nearest] += step
+  }
+
+  counts
+}
+
+test "a script that mixes dialogue, wrapping, notes and cuts is measured by the rules" (
+  draft: Draft,
+) {
+  script = Script.parse(draft.typed())
+  scenes = script.scenes()
+  expected = draft.measured()
+  sizes = expected.map(scene => scene.lines)
+
+  expect scenes.map(scene => Measured {
+    number: scene.number,
+    location: scene.location,
+    cast: scene.cast,
+    lines: scene.lines,
+  }) == expected
+
+  expect script.page_total() == PageTotal { lines: sizes.sum(), lines_per_page: 55 }
+  expect scenes.map(scene => scene.eighths) == shared_out(sizes)
 }

@@ -1,0 +1,161 @@
+// Scripts for tests to draw. Each part says how it's typed, and how the rules in NOTES.md measure
+// it.
+
+table Setting  | typed: Str {
+  inside       | "INT. "
+  outside      | "ext. "
+  both         | "INT./EXT. "
+  short        | "I/E "
+  establishing | "EST. "
+  forced       | "."
+}
+
+table Place | typed: Str              | location: Str {
+  house     | "HOUSE"                 | "HOUSE"
+  kitchen   | "House - Kitchen - DAY" | "HOUSE"
+  cafe      | "cafe\u{301} — night"   | "CAFÉ"
+  drive_in  | "DRIVE-IN  LOT -- DUSK" | "DRIVE-IN LOT"
+}
+
+table Cue    | typed: Str           | speaker: Str {
+  plain      | "MARA"               | "MARA"
+  voice_over | "MARA (V.O.)"        | "MARA"
+  dual       | "OLD TOM (cont'd) ^" | "OLD TOM"
+  forced     | "@McCoy"             | "MCCOY"
+  accented   | "ZOË"                | "ZOË"
+  combining  | "ZOE\u{308}"         | "ZOË"
+}
+
+// These can go anywhere in a line. What's in them would count if they were read as text.
+table Hidden | typed: Str {
+  note       | "[[ask IDA]]"
+  long_note  | "[[or\nINT. NOTED\nIDA]]"
+  cut        | "/* and then some */"
+  cut_scene  | "/*\n\nINT. CUT #1#\n\nIDA\nGone.\n\n*/"
+}
+
+// Other paragraphs, which have no speaker.
+table Other     | typed: Str                 | height: Int {
+  transition    | "CUT TO:"                  | 1
+  shout         | "BANG!"                    | 1
+  forced_action | "!THE DOOR\nopens on IDA." | 2
+  ellipsis      | "...and then"              | 1
+  interior      | "Interior lights flicker.\nest. 1900, says the sign." | 2
+  section       | "# Act two"                | 0
+  synopsis      | "= IDA leaves."            | 0
+  page_break    | "==="                      | 0
+  extra_blanks  | "\n \n"                    | 0
+}
+
+// In parentheses, the longest word just fits a parenthetical's line.
+type WordSize = Int where 1 <= it <= 23
+type Repeats = Int where 0 <= it <= 12
+data Line { word: WordSize, repeats: Repeats, last_word: WordSize, hidden: Hidden?, is_aside: Bool }
+
+fn Line.words(self) -> List<Text> {
+  List.filled(@repeats, "x".repeat(@word)) + ["é".repeat(@last_word)]
+}
+
+fn Line.typed(self) -> Text {
+  var words = @words()
+  if @hidden is some(hidden) { words.insert(words.size - 1, hidden.typed) }
+  if @is_aside and @repeats > 0 { "({words.join(" ")})" } else { words.join(" ") }
+}
+
+fn Line.height(self, width: Int, aside_width: Int) -> Int {
+  var sizes = @words().map(word => Int(word.char_count())), limit = width
+  if @is_aside and @repeats > 0 {
+    sizes[0] += 1
+    sizes[sizes.size - 1] += 1
+    limit = aside_width
+  }
+
+  var height = 0, room = 0
+  for size in sizes {
+    if size < room {
+      room -= 1 + size
+    } else {
+      height += 1
+      room = limit - size
+    }
+  }
+
+  height
+}
+
+type Lines = List<Line> where 1 <= it.size <= 3
+type Paragraph = action(Lines) | speech(Cue, Hidden?, Lines) | hidden(Hidden) | other(Other)
+
+fn Paragraph.typed(self) -> Text {
+  match self {
+    :action(lines) => lines.map(line => line.typed()).join("\n")
+    :speech(cue, hidden, lines) => {
+      between = if hidden is some(it) { "\n{it.typed}\n" } else { "\n" }
+      "{cue.typed}{between}{lines.map(line => line.typed()).join("\n")}"
+    }
+    :hidden(hidden) => hidden.typed
+    :other(other) => other.typed
+  }
+}
+
+fn Paragraph.height(self) -> Int {
+  match self {
+    :action(lines) => lines.sum(line => line.height(61, 61))
+    :speech(_, _, lines) => 1 + lines.sum(line => line.height(35, 25))
+    :hidden(_) => 0
+    :other(other) => other.height
+  }
+}
+
+type Paragraphs = List<Paragraph> where it.size <= 8
+
+data DraftScene {
+  setting: Setting,
+  place: Place,
+  has_number: Bool,
+  hidden: Hidden?,
+  body: Paragraphs,
+}
+
+type DraftScenes = List<DraftScene> where 1 <= it.size <= 8
+
+pub type Draft { has_title: Bool, opening: Paragraphs, scenes: DraftScenes, is_from_windows: Bool }
+
+pub fn Draft.typed(self) -> Text {
+  var paragraphs = @opening.map(paragraph => paragraph.typed())
+  if @has_title { paragraphs.insert(0, "Title: Rain\nAUTHOR: ANN") }
+  for index, scene in @scenes {
+    number = if scene.has_number { " #{90 - index}A#" } else { "" }
+    paragraphs.push(
+      "{scene.setting.typed}{scene.place.typed}{number} {scene.hidden?.typed else ""}"
+    )
+    paragraphs.append(scene.body.map(paragraph => paragraph.typed()))
+  }
+
+  text = paragraphs.join("\n\n")
+  if @is_from_windows { "\u{feff}{text.replace("\n", "\r\n")}" } else { text }
+}
+
+pub data Measured { number: Text, location: Text, cast: List<Text>, lines: Int }
+
+pub fn Draft.measured(self) -> List<Measured> {
+  List.filled_by(@scenes.size, index => {
+    scene = @scenes[index]
+    var paragraphs: List<Paragraph> = scene.body
+    if index == 0 { paragraphs.extend(@opening) }
+
+    // A blank line follows each paragraph that's printed, except for the script's last.
+    heights = [1] + paragraphs.map(paragraph => paragraph.height()).filter(height => height > 0)
+    blanks = if index == @scenes.size - 1 { heights.size - 1 } else { heights.size }
+    speakers = paragraphs.filter_map(paragraph => {
+      if paragraph is :speech(cue, _, _) { some("{cue.speaker}") } else { none }
+    })
+
+    Measured {
+      number: if scene.has_number { "{90 - index}A" } else { "{index + 1}" },
+      location: scene.place.location,
+      cast: Set.of(speakers).keys().sorted(),
+      lines: heights.sum() + blanks,
+    }
+  })
+}
