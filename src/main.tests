@@ -1,5 +1,6 @@
 // These tests run the real main and the real Python on a simulated machine.
 import server/scenarios { CommandResult, run_command, start_command }
+import ./drafts { Draft }
 import ./measurer { Measurer, Scene }
 
 // Two scenes of half a page each.
@@ -31,6 +32,12 @@ test "the target is five pages unless another is given" with scenarios {
     }
 
     expect run_command("script --target 7/8").stdout.contains("in 2 days\nDaily target: 7/8\n")
+  })
+}
+
+test "the help gives the default target as a length" with scenarios {
+  with_script(one_page, () => {
+    expect run_command("--help").stdout.contains("pages to shoot in a day (5 by default)")
   })
 }
 
@@ -118,5 +125,50 @@ test "a damaged script gives a board or a message" (position: u16, new_byte: u8?
   with_script(script, () => {
     outcome = run_command("script")
     expect outcome.exit_code <= 2 and outcome.stdout.is_empty() == (outcome.exit_code != 0)
+  })
+}
+
+type SmallTarget = Int where 1 <= it <= 16
+
+test "a drawn script's board has each scene once, under its location and with its cast" (
+  draft: Draft,
+  target: SmallTarget,
+) with scenarios {
+  scenes = draft.measured()
+  page_total = (8 * scenes.sum(scene => scene.lines)).ceil_div(55)
+  with_script(draft.typed(), () => {
+    outcome = run_command("script --target \"{lengths.format(target)}\"")
+    if scenes.size > page_total {
+      expect outcome.exit_code == 1 and outcome.stdout == ""
+      expect scenes.any(scene => outcome.stderr.contains("\n  scene {scene.number}, "))
+      return
+    }
+
+    expect outcome.exit_code == 0 and outcome.stderr == ""
+    blocks = outcome.stdout.split_text("\n\n").list()
+    var numbers = List<Text>(), script_sum = 0
+    for index, block in blocks[..blocks.size - 1] {
+      lines = block.lines()
+      var locations = Set<Text>(), cast = Set<Text>(), day_sum = 0
+      for line in lines[1..].filter(line => not line.has(':')) {
+        cells = line.split_text("  ").map(cell => cell.trim()).filter(cell => not cell.is_empty())
+        scene = scenes.first_where(it => it.number == cells[0]) else panic("no such scene")
+        expect cells[3..].join("") == scene.cast.join(", ")
+        numbers.push(scene.number)
+        locations.add(scene.location)
+        cast.extend(scene.cast)
+        day_sum += lengths.parse(cells[2]) else panic("a strip's third cell is its length")
+      }
+
+      warning = if day_sum > target { " (one scene, over the target)" } else { "" }
+      expect lines[0] == "DAY {index + 1}: {locations.keys().join(", ")}"
+      expect cast.is_empty() or lines.has("  Cast: {cast.keys().sorted().join(", ")}")
+      expect lines[lines.size - 1] == "  Pages: {lengths.format(day_sum)}{warning}"
+      script_sum += day_sum
+    }
+
+    expect numbers.sorted() == scenes.map(scene => scene.number).sorted()
+    expect script_sum == page_total
+    expect outcome.stdout.ends_with("\nScript pages: {lengths.format(page_total)}\n")
   })
 }
