@@ -169,8 +169,26 @@ fn Day.best_addition(self, waiting: [Day], target: Eighths) -> Size? {
     every part in waiting { @total + part.total > target }
   }
 
+  claim if result is some(index) {
+    every part in waiting {
+      if @total + part.total <= target {
+        extra_actors(self, waiting[index]) <= extra_actors(self, part)
+      }
+    }
+  }
+
   var best: Size? = none, best_cost = (0, 0)
   for index, part in waiting {
+    invariant if best is some(chosen) {
+      chosen < index and best_cost.0 == extra_actors(self, waiting[chosen])
+    }
+
+    invariant every seen in waiting[..index] {
+      if @total + seen.total <= target {
+        best is not none and best_cost.0 <= extra_actors(self, seen)
+      }
+    }
+
     if part.total > target - @total { continue }
     already_called = part.cast.count(name => @cast.has(name))
     cost = (part.cast.size - already_called, -already_called)
@@ -181,6 +199,10 @@ fn Day.best_addition(self, waiting: [Day], target: Eighths) -> Size? {
   }
 
   best
+}
+
+spec fn extra_actors(day: Day, part: Day) -> Int {
+  part.cast.keys().count(name => not day.cast.has(name))
 }
 
 fn Day.add(edit self, part: Day) {
