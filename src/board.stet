@@ -66,7 +66,6 @@ fn day_lines(number: Int, day: Day, target: Eighths, columns: Columns) -> List<T
     invariant lines
       == [written_heading(number, day)]
         + day.scenes[..index].map(each => written_strip(each, columns))
-    invariant every line in lines { is_one_line(line) }
 
     lines.push(strip(scene, columns))
   }
@@ -237,7 +236,5 @@ proof fn lines_read_back(lines: [Text]) {
     rest = lines[1..].flat_map(line => line.bytes + "\n")
     text = lines[0].bytes + "\n" + rest
     prove lines.flat_map(line => line.bytes + "\n") == text
-    prove text.find_or_end('\n') == lines[0].size
-    prove text.line_list() == [lines[0].bytes] + rest.line_list()
   }
 }

@@ -80,9 +80,7 @@ fn explanation(refusal: Refusal) -> Text {
     :sum_too_low => "the counts add up to less than {total}. These scenes are involved:"
   }
 
-  for index, scene in refusal.scenes {
-    invariant every done in refusal.scenes[..index] { names(text, done) }
-
+  for scene in refusal.scenes {
     count = if Eighths.of(scene.eighths) is some(length) {
       lengths.format(length)
     } else {

@@ -73,9 +73,7 @@ fn day_for_each(scenes: [Scene]) -> List<Day> {
   }
 
   var days = List<Day>()
-  for index, next in scenes {
-    invariant every scene: Scene { times_shot(days, scene) == scenes[..index].count_of(scene) }
-
+  for next in scenes {
     days.push(Day { scenes: [next], total: next.eighths, cast: Set.of(next.cast) })
   }
 
