@@ -10,7 +10,7 @@ pub fn strip_board(script: Breakdown, target: Eighths) -> Text {
   claim result.line_list()
     == written_board(script, schedule.plan(script, target), target, Columns.fitting(script.scenes))
 
-  // No scene goes missing, and nothing in a script can put an escape code on the board.
+  // No scene goes missing, and nothing in a script can put an escape character on the board.
   claim every scene in script.scenes {
     result.line_list().has(written_strip(scene, Columns.fitting(script.scenes)))
   }

@@ -108,8 +108,13 @@ fn main() -> u8 {
     last cli.read<Options> returned given and identical(given, options)
   }
 
+  claim cli.read<Options> called
+  claim after cli.read<Options>(_, _, _, _, _) returned _ { run called }
   claim if run called { (result == 0) == (run returned _) }
-  claim after run(_) failed Refusal(refusal) {
+
+  // Accepted counts get a board, and refused ones get their explanation.
+  claim after Breakdown.accept(_, _) returned _ { io.write_stdout called }
+  claim after Breakdown.accept(_, _) failed Refusal(refusal) {
     any io.print_error(message) returned _ { message == "eighths: ".bytes + explanation(refusal) }
   }
 
