@@ -7,6 +7,7 @@
 - **Who pays for very short scenes?** Each gets a whole eighth, and the sum has to be exact, so longer scenes give those eighths up. In a script with many very short scenes, a long one can be counted more than an eighth under its true length.
 - **What about a scene that's longer than the daily target?** It can't be on two days, so it gets a day of its own, marked as over the target.
 - **How many locations may one day have?** The spec gives no limit, so small locations share a day for as long as they fit under the target.
+- **What if hidden text is typed by accident?** A `/*` starts a cut even inside a note, and the cut runs to the next `*/`, taking any scenes between them. A line that starts with # or = is a section or a synopsis, even in dialogue. Neither gives a warning.
 
 ## Rules that must always hold
 1. I never get a board unless every scene has at least one eighth, and the counts add up exactly to the script's page total, rounded up to the next eighth.
@@ -15,15 +16,19 @@
 4. Every scene is on exactly one shooting day.
 5. A day's printed total is the sum of its scenes' eighths.
 6. No day is over my target, unless it's one scene that's longer than the target by itself.
+7. A day's cast is everyone who speaks in its scenes, and nobody else.
+8. A location that fits in one day is never split.
 
 ## Other rules
-- A page has 55 lines. Action wraps at 61 characters, dialogue at 35 and parentheticals at 25, with one blank line between paragraphs. Dual dialogue counts as one speech after the other.
+- A page has 55 lines. Action wraps at 61 characters, dialogue at 35 and parentheticals at 25, with one blank line between paragraphs. Dual dialogue counts as one speech after the other. An accented letter is one character.
 - The title page, notes, cut passages, sections, synopses and forced page breaks take no space. A note or a cut that's never closed counts as ordinary text.
-- A scene starts at a line that begins with INT, EXT, EST, INT/EXT or I/E, or with one full stop. The line has to start a paragraph or be in capitals. Anything above the first heading is part of the first scene.
+- There's a title page if the script starts with Title:, Credit:, Author:, Authors:, Source:, Draft date: or Contact:, leaving aside notes and cuts. It ends at a blank line, or at one that begins as a heading does.
+- A scene starts at a line that begins with INT, EXT, EST, INT/EXT or I/E, or with one full stop. The line has to start a paragraph or be in capitals. Anything above the first heading is part of the first scene, including whoever speaks there.
 - A scene's number is the one in its heading, as in `#12A#`, or else its place in the script. A script is refused if two scenes have the same number, or if it has no scenes.
 - A location is the heading up to its first dash with spaces around it, without INT or EXT, and in capitals. So INT. HOUSE - KITCHEN - DAY and EXT. HOUSE - NIGHT are one location.
 - A scene's cast is whoever speaks in it, voice-overs included. Someone who is only in the action isn't listed.
 - Each scene's eighths are rounded down, to no less than one. The difference from the page total is then settled an eighth at a time, with whichever scene that leaves nearest its true length.
 - A length leaves out a part that's zero, as in "2" and "3/8".
-- A day may reach the target exactly. A location that fits in one day is never split.
+- A day may reach the target exactly.
 - A day is filled with whatever fits and calls the fewest extra actors, from its own location first. Day and night scenes may share a day.
+- On the board, a control character from the script is shown as U+FFFD. So is a direction mark, except that a heading on a strip leaves out the invisible ones.
