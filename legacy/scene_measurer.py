@@ -120,7 +120,7 @@ def _without_hidden(lines):
     """The lines, without their notes and cut passages."""
     # A line that held only a note goes altogether, since a blank one would end its paragraph.
     for line in _mask_hidden("\n".join(lines)).split("\n"):
-        shown = MASK.sub("", line).strip()
+        shown = MASK.sub("", line).strip() if "\0" in line else line
         if shown or not line:
             yield shown
 
