@@ -109,6 +109,11 @@ test "what isn't printed takes no space" {
   expect scenes_of(text) == scenes_of("INT. A\n\nMARA\nHello.")
 }
 
+test "a /* in a note doesn't start a cut" {
+  expect scenes_of("INT. A [[see refs/*.jpg]]\n\nINT. B\n\nAL\nHello. /* old */")
+    == scenes_of("INT. A\n\nINT. B\n\nAL\nHello.")
+}
+
 test "notes and cuts that are never closed are printed, and don't slow the measurer" {
   expect lines_of("INT. A\n\n{"/* x [[ y\n".repeat(20_000)}\nINT. B") == [20_003, 1]
 }
