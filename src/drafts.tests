@@ -26,13 +26,32 @@ table Cue    | typed: Str           | speaker: Str {
   combining  | "ZOE\u{308}"         | "ZOË"
 }
 
-// These can go anywhere in a line. What's in them would count if they were read as text.
-table Hidden | typed: Str {
-  note       | "[[ask IDA]]"
-  long_note  | "[[or\nINT. NOTED\nIDA]]"
-  cut        | "/* and then some */"
-  cut_scene  | "/*\n\nINT. CUT #1#\n\nIDA\nGone.\n\n*/"
+// Text that would count for something if it weren't hidden.
+table Scrap   | typed: Str     | ends_note: Bool {
+  words       | "ask IDA"      | false
+  heading     | "\nINT. X #1#" | false
+  speech      | "\nIDA\nGone." | false
+  section     | "\n# Act one"  | false
+  cut_opens   | "/*"           | false
+  cut_closes  | "*/"           | false
+  note_opens  | "[["           | true
+  note_closes | "]]"           | true
+  blank_line  | "\n\nIDA\nOh." | true
 }
+
+type Scraps = List<Scrap> where it.size <= 4
+
+// This can go anywhere in a line, and can hold anything that doesn't end it.
+type Hidden = note(Scraps) | cut(Scraps)
+
+fn Hidden.typed(self) -> Text {
+  match self {
+    :note(scraps) => "[[{joined(scraps.filter(scrap => not scrap.ends_note))}]]"
+    :cut(scraps) => "/*{joined(scraps.filter(scrap => scrap is not :cut_closes))}*/"
+  }
+}
+
+fn joined(scraps: [Scrap]) -> Text { scraps.map(scrap => scrap.typed).join(" ") }
 
 // Other paragraphs, which have no speaker.
 table Other     | typed: Str                 | height: Int {
@@ -58,7 +77,7 @@ fn Line.words(self) -> List<Text> {
 
 fn Line.typed(self) -> Text {
   var words = @words()
-  if @hidden is some(hidden) { words.insert(words.size - 1, hidden.typed) }
+  if @hidden is some(hidden) { words.insert(words.size - 1, hidden.typed()) }
   if @is_aside and @repeats > 0 { "({words.join(" ")})" } else { words.join(" ") }
 }
 
@@ -90,10 +109,10 @@ fn Paragraph.typed(self) -> Text {
   match self {
     :action(lines) => lines.map(line => line.typed()).join("\n")
     :speech(cue, hidden, lines) => {
-      between = if hidden is some(it) { "\n{it.typed}\n" } else { "\n" }
+      between = if hidden is some(it) { "\n{it.typed()}\n" } else { "\n" }
       "{cue.typed}{between}{lines.map(line => line.typed()).join("\n")}"
     }
-    :hidden(hidden) => hidden.typed
+    :hidden(hidden) => hidden.typed()
     :other(other) => other.typed
   }
 }
@@ -126,9 +145,8 @@ pub fn Draft.typed(self) -> Text {
   if @has_title { paragraphs.insert(0, "Title: Rain\nAUTHOR: ANN") }
   for index, scene in @scenes {
     number = if scene.has_number { " #{90 - index}A#" } else { "" }
-    paragraphs.push(
-      "{scene.setting.typed}{scene.place.typed}{number} {scene.hidden?.typed else ""}"
-    )
+    hidden = if scene.hidden is some(it) { it.typed() } else { "" }
+    paragraphs.push("{scene.setting.typed}{scene.place.typed}{number} {hidden}")
     paragraphs.append(scene.body.map(paragraph => paragraph.typed()))
   }
 
