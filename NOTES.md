@@ -7,7 +7,7 @@
 - **Who pays for very short scenes?** Each gets a whole eighth, and the sum has to be exact, so longer scenes give those eighths up. In a script with many very short scenes, a long one can be counted more than an eighth under its true length.
 - **What about a scene that's longer than the daily target?** It can't be on two days, so it gets a day of its own, marked as over the target.
 - **How many locations may one day have?** The spec gives no limit, so small locations share a day for as long as they fit under the target.
-- **What if hidden text is typed by accident?** A `/*` starts a cut even inside a note, and the cut runs to the next `*/`, taking any scenes between them. A line that starts with # or = is a section or a synopsis, even in dialogue. Neither gives a warning.
+- **What if hidden text is typed by accident?** A `/*` outside a note starts a cut, which runs to the next `*/`, taking any scenes between them. A line that starts with # or = is a section or a synopsis, even in dialogue. Neither gives a warning.
 
 ## Rules that must always hold
 1. I never get a board unless every scene has at least one eighth, and the counts add up exactly to the script's page total, rounded up to the next eighth.

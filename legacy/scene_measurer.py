@@ -21,8 +21,8 @@ SCENE_NUMBER = re.compile(r"#([\w.-]+)#$")
 HEADING_DASH = re.compile(r" (?:--?|–|—) ")
 TITLE_KEY = re.compile(r"(?:title|credit|authors?|source|draft date|contact):", re.IGNORECASE)
 
-CUT_PASSAGE = re.compile(r"/\*.*?\*/", re.DOTALL)
 NOTE = re.compile(r"\[\[(?:(?!\n\n|\[\[).)*?\]\]", re.DOTALL)  # It ends within its paragraph.
+NOTE_OR_CUT = re.compile(rf"(?P<note>{NOTE.pattern})|/\*.*?\*/", re.DOTALL)
 MASK = re.compile(r"(?<= )\0+ |\0+")  # Between two spaces, it takes one of them with it.
 
 
@@ -129,7 +129,12 @@ def _mask_hidden(text):
     """Replaces each /* cut passage */ and [[note]] with a zero character."""
     # Past the last */, each unclosed /* would cost a search to the end of the script.
     before, close, after = text.rpartition("*/")
-    return NOTE.sub("\0", CUT_PASSAGE.sub("\0", before + close) + after)
+    return NOTE.sub("\0", NOTE_OR_CUT.sub(_mask_cut, before + close) + after)
+
+
+def _mask_cut(match):
+    """Passes over a note whole, so that a /* in it can't start a cut."""
+    return match["note"] or "\0"
 
 
 def _is_outline(line):
