@@ -114,6 +114,12 @@ test "a /* in a note doesn't start a cut" {
     == scenes_of("INT. A\n\nINT. B\n\nAL\nHello.")
 }
 
+test "a speech or a heading is found where a cut or a page break took its blank line" {
+  hidden = each("\n/*\nBO\nGone.\n*/\n", " /* More.\n\nINT. CUT\n*/\n", "\n===\n", "\n# Act two\n")
+  expect scenes_of("INT. A\n\nAL\nHello.{hidden}CY\nBye.{hidden}EXT. McCOY'S")
+    == scenes_of("INT. A\n\nAL\nHello.\n\nCY\nBye.\n\nEXT. McCOY'S")
+}
+
 test "notes and cuts that are never closed are printed, and don't slow the measurer" {
   expect lines_of("INT. A\n\n{"/* x [[ y\n".repeat(20_000)}\nINT. B") == [20_003, 1]
 }
