@@ -53,6 +53,23 @@ fn Hidden.typed(self) -> Text {
 
 fn joined(scraps: [Scrap]) -> Text { scraps.map(scrap => scrap.typed).join(" ") }
 
+// What's typed between a paragraph and the heading or speech below it.
+type Divider = blank_line | cut_lines(Scraps) | cut_from_line_end(Scraps) | section | page_break
+
+fn Divider.typed(self) -> Text {
+  match self {
+    :blank_line => "\n\n"
+    :cut_lines(scraps) => "\n{cut_of_lines(scraps)}\n"
+    :cut_from_line_end(scraps) => " {cut_of_lines(scraps)}\n"
+    :section => "\n## Act two\n"
+    :page_break => "\n===\n"
+  }
+}
+
+fn cut_of_lines(scraps: Scraps) -> Text {
+  "/*\n{joined(scraps.filter(scrap => scrap is not :cut_closes))}\n*/"
+}
+
 // Other paragraphs, which have no speaker.
 table Other     | typed: Str                 | height: Int {
   transition    | "CUT TO:"                  | 1
@@ -103,12 +120,17 @@ fn Line.height(self, width: Int, aside_width: Int) -> Int {
 }
 
 type Lines = List<Line> where 1 <= it.size <= 3
-type Paragraph = action(Lines) | speech(Cue, Hidden?, Lines) | hidden(Hidden) | other(Other)
+
+type Paragraph =
+  | action(Lines)
+  | speech(Divider, Cue, Hidden?, Lines)
+  | hidden(Hidden)
+  | other(Other)
 
 fn Paragraph.typed(self) -> Text {
   match self {
     :action(lines) => lines.map(line => line.typed()).join("\n")
-    :speech(cue, hidden, lines) => {
+    :speech(_, cue, hidden, lines) => {
       between = if hidden is some(it) { "\n{it.typed()}\n" } else { "\n" }
       "{cue.typed}{between}{lines.map(line => line.typed()).join("\n")}"
     }
@@ -120,7 +142,7 @@ fn Paragraph.typed(self) -> Text {
 fn Paragraph.height(self) -> Int {
   match self {
     :action(lines) => lines.sum(line => line.height(61, 61))
-    :speech(_, _, lines) => 1 + lines.sum(line => line.height(35, 25))
+    :speech(_, _, _, lines) => 1 + lines.sum(line => line.height(35, 25))
     :hidden(_) => 0
     :other(other) => other.height
   }
@@ -129,6 +151,7 @@ fn Paragraph.height(self) -> Int {
 type Paragraphs = List<Paragraph> where it.size <= 8
 
 data DraftScene {
+  divider: Divider,
   setting: Setting,
   place: Place,
   has_number: Bool,
@@ -140,17 +163,31 @@ type DraftScenes = List<DraftScene> where 1 <= it.size <= 8
 
 pub type Draft { has_title: Bool, opening: Paragraphs, scenes: DraftScenes, is_from_windows: Bool }
 
+fn add_paragraphs(edit text: Text, paragraphs: [Paragraph]) {
+  for index, paragraph in paragraphs {
+    // With no blank line below it, a shout would be a cue, and the title page would go on.
+    can_run_on = index == 0 or paragraphs[index - 1] is :other(:shout)
+    divider = if paragraph is :speech(drawn, _, _, _) and not can_run_on {
+      drawn
+    } else {
+      Divider.blank_line
+    }
+
+    text.add("{divider.typed()}{paragraph.typed()}")
+  }
+}
+
 pub fn Draft.typed(self) -> Text {
-  var paragraphs = @opening.map(paragraph => paragraph.typed())
-  if @has_title { paragraphs.insert(0, "Title: Rain\nAUTHOR: ANN") }
+  var text = if @has_title { "Title: Rain\nAUTHOR: ANN" } else { "" }
+  add_paragraphs(edit text, @opening)
   for index, scene in @scenes {
     number = if scene.has_number { " #{90 - index}A#" } else { "" }
     hidden = if scene.hidden is some(it) { it.typed() } else { "" }
-    paragraphs.push("{scene.setting.typed}{scene.place.typed}{number} {hidden}")
-    paragraphs.append(scene.body.map(paragraph => paragraph.typed()))
+    text.add("{scene.divider.typed()}{scene.setting.typed}{scene.place.typed}{number} {hidden}")
+    add_paragraphs(edit text, scene.body)
   }
 
-  text = paragraphs.join("\n\n")
+  text = text.trim_start()
   if @is_from_windows { "\u{feff}{text.replace("\n", "\r\n")}" } else { text }
 }
 
@@ -166,7 +203,7 @@ pub fn Draft.measured(self) -> List<Measured> {
     heights = [1] + paragraphs.map(paragraph => paragraph.height()).filter(height => height > 0)
     blanks = if index == @scenes.size - 1 { heights.size - 1 } else { heights.size }
     speakers = paragraphs.filter_map(paragraph => {
-      if paragraph is :speech(cue, _, _) { some("{cue.speaker}") } else { none }
+      if paragraph is :speech(_, cue, _, _) { some("{cue.speaker}") } else { none }
     })
 
     Measured {
