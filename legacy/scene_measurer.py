@@ -23,7 +23,14 @@ TITLE_KEY = re.compile(r"(?:title|credit|authors?|source|draft date|contact):", 
 
 NOTE = re.compile(r"\[\[(?:(?!\n\n|\[\[).)*?\]\]", re.DOTALL)  # It ends within its paragraph.
 NOTE_OR_CUT = re.compile(rf"(?P<note>{NOTE.pattern})|/\*.*?\*/", re.DOTALL)
-MASK = re.compile(r"(?<= )\0+ |\0+")  # Between two spaces, it takes one of them with it.
+
+# Hidden text is first replaced by one of these masks. No line of a script can hold a form feed.
+HIDDEN = "\0"
+HIDDEN_LINES = "\f"  # A cut that runs over several lines.
+MASK = re.compile(r"(?<= )[\0\f]+ |[\0\f]+")  # Between two spaces, it takes one of them with it.
+
+# This stands for lines that aren't printed, and may have been typed over a blank one.
+GAP = "\0"
 
 
 class ScriptError(ValueError):
@@ -109,32 +116,43 @@ def _share_out_eighths(scenes, total):
 def _printed_lines(text):
     """The script's lines, without the title page or anything else that isn't printed."""
     lines = _without_hidden(line.strip() for line in text.removeprefix("\ufeff").splitlines())
-    lines = list(itertools.dropwhile(lambda line: not line, lines))
+    lines = list(itertools.dropwhile(lambda line: line in ("", GAP), lines))
     if lines and TITLE_KEY.match(lines[0]):
         lines = itertools.dropwhile(lambda line: line and not _is_heading(line), lines)
 
-    return [line for line in lines if not _is_outline(line)]
+    lines = [GAP if _is_outline(line) else line for line in lines]
+    return [line for above, line in zip([GAP] + lines, lines) if not above == line == GAP]
 
 
 def _without_hidden(lines):
     """The lines, without their notes and cut passages."""
-    # A line that held only a note goes altogether, since a blank one would end its paragraph.
     for line in _mask_hidden("\n".join(lines)).split("\n"):
-        shown = MASK.sub("", line).strip() if "\0" in line else line
-        if shown or not line:
+        if HIDDEN not in line and HIDDEN_LINES not in line:
+            yield line
+            continue
+
+        ends = line.strip(HIDDEN + " \t")
+        if ends.startswith(HIDDEN_LINES):
+            yield GAP
+
+        # A line that held only a note goes altogether, since a blank one would end its paragraph.
+        if shown := MASK.sub("", line).strip():
             yield shown
+
+        if ends.endswith(HIDDEN_LINES):
+            yield GAP
 
 
 def _mask_hidden(text):
-    """Replaces each /* cut passage */ and [[note]] with a zero character."""
+    """Replaces each /* cut passage */ and [[note]] with a mask."""
     # Past the last */, each unclosed /* would cost a search to the end of the script.
     before, close, after = text.rpartition("*/")
-    return NOTE.sub("\0", NOTE_OR_CUT.sub(_mask_cut, before + close) + after)
+    return NOTE.sub(HIDDEN, NOTE_OR_CUT.sub(_mask_cut, before + close) + after)
 
 
 def _mask_cut(match):
     """Passes over a note whole, so that a /* in it can't start a cut."""
-    return match["note"] or "\0"
+    return match["note"] or (HIDDEN_LINES if "\n" in match[0] else HIDDEN)
 
 
 def _is_outline(line):
@@ -145,7 +163,12 @@ def _is_outline(line):
 def _paragraphs(lines):
     """Groups lines into paragraphs. A heading is always a paragraph by itself."""
     paragraph = []
-    for line in lines:
+    for index, line in enumerate(lines):
+        if line == GAP:
+            if not _ends_at_gap(paragraph, _two_below(lines, index)):
+                continue
+            line = ""
+
         # A heading in capitals counts even if the writer left out the blank line above it.
         is_heading = _is_heading(line) and (not paragraph or line.isupper())
         if paragraph and (is_heading or not line):
@@ -161,6 +184,21 @@ def _paragraphs(lines):
         yield paragraph
 
 
+def _two_below(lines, index):
+    """Up to two printed lines below this one, stopping at a blank. Gaps don't come in pairs."""
+    printed = [line for line in lines[index + 1:index + 5] if line != GAP]
+    return list(itertools.takewhile(str.strip, printed[:2]))
+
+
+def _ends_at_gap(paragraph, below):
+    """Whether a heading or a speech is below. What's right below a cue is its own dialogue."""
+    if below and _is_heading(below[0]):
+        return True
+
+    is_cue_above = len(paragraph) == 1 and _speaker(paragraph + below)
+    return bool(_speaker(below)) and not is_cue_above
+
+
 def _is_heading(line):
     return bool(SETTING.match(line) or FORCED_HEADING.match(line))
 
@@ -173,10 +211,10 @@ def _location(heading):
 
 def _speaker(paragraph):
     """The name of the character who speaks this paragraph, or None if it isn't dialogue."""
-    cue = paragraph[0]
-    if len(paragraph) < 2 or cue.startswith(("!", ">", "~")):
+    if len(paragraph) < 2 or paragraph[0].startswith(("!", ">", "~")):
         return None
 
+    cue = paragraph[0]
     name = " ".join(cue.removeprefix("@").removesuffix("^").partition("(")[0].split())
     if cue.startswith("@") or (name.isupper() and not name.endswith(":")):
         return unicodedata.normalize("NFC", name).upper()
