@@ -55,6 +55,15 @@ test "the cast is whoever speaks" {
   expect scenes[0].cast == ["MARA", "MCCOY"]
 }
 
+test "action that starts with a name and a parenthesis isn't a speech" {
+  action = each(
+    "TOM (17) and IDA (70s) watch.\nNobody speaks.",
+    "CLOSE ON (the knife) as it falls.\nIt sticks.",
+    "TOM (17, in borrowed boots and\nan oilskin) watches.",
+  )
+  expect scenes_of("INT. A\n\n{action}") == scenes_of("INT. A\n\n!{action}")
+}
+
 test "someone who speaks above the first heading is in the first scene's cast" {
   scenes = scenes_of("OVER BLACK\n\nIDA (V.O.)\nOnce.\n\nINT. A\n\nAL\nHello.\n\nINT. B")
   expect scenes[0].cast == ["AL", "IDA"] and scenes[1].cast.is_empty()
