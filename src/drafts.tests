@@ -17,13 +17,14 @@ table Place | typed: Str              | location: Str {
   drive_in  | "DRIVE-IN  LOT -- DUSK" | "DRIVE-IN LOT"
 }
 
-table Cue    | typed: Str           | speaker: Str {
-  plain      | "MARA"               | "MARA"
-  voice_over | "MARA (V.O.)"        | "MARA"
-  dual       | "OLD TOM (cont'd) ^" | "OLD TOM"
-  forced     | "@McCoy"             | "MCCOY"
-  accented   | "ZOË"                | "ZOË"
-  combining  | "ZOE\u{308}"         | "ZOË"
+table Cue    | typed: Str                    | speaker: Str {
+  plain      | "MARA"                        | "MARA"
+  voice_over | "MARA (V.O.)"                 | "MARA"
+  extensions | "MARA (O.S.) (as (old) self)" | "MARA"
+  dual       | "OLD TOM (cont'd) ^"          | "OLD TOM"
+  forced     | "@McCoy"                      | "MCCOY"
+  accented   | "ZOË"                         | "ZOË"
+  combining  | "ZOE\u{308}"                  | "ZOË"
 }
 
 // Text that would count for something if it weren't hidden.
@@ -119,10 +120,24 @@ fn Line.height(self, width: Int, aside_width: Int) -> Int {
   height
 }
 
+// A line of action that begins as a cue would, and goes on in small letters.
+data Introduction { cue: Cue, sequel: Sequel }
+
+table Sequel | typed: Str {
+  verb       | " waits."
+  age        | " (17) waits."
+  two_people | " (17) and IDA (70s)"
+  runs_on    | " (17, in boots and"
+}
+
+// A line that starts with @ is a cue, whatever follows.
+fn Introduction.typed(self) -> Text { "{@cue.typed.trim_prefix("@")}{@sequel.typed}" }
+
 type Lines = List<Line> where 1 <= it.size <= 3
 
 type Paragraph =
   | action(Lines)
+  | introduction(Introduction, Lines)
   | speech(Divider, Cue, Hidden?, Lines)
   | hidden(Hidden)
   | other(Other)
@@ -130,6 +145,7 @@ type Paragraph =
 fn Paragraph.typed(self) -> Text {
   match self {
     :action(lines) => lines.map(line => line.typed()).join("\n")
+    :introduction(first, lines) => "{first.typed()}\n{lines.map(line => line.typed()).join("\n")}"
     :speech(_, cue, hidden, lines) => {
       between = if hidden is some(it) { "\n{it.typed()}\n" } else { "\n" }
       "{cue.typed}{between}{lines.map(line => line.typed()).join("\n")}"
@@ -142,6 +158,7 @@ fn Paragraph.typed(self) -> Text {
 fn Paragraph.height(self) -> Int {
   match self {
     :action(lines) => lines.sum(line => line.height(61, 61))
+    :introduction(_, lines) => 1 + lines.sum(line => line.height(61, 61))
     :speech(_, _, _, lines) => 1 + lines.sum(line => line.height(35, 25))
     :hidden(_) => 0
     :other(other) => other.height
