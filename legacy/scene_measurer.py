@@ -19,6 +19,7 @@ SETTING = re.compile(r"(?:INT\.?/EXT|EXT\.?/INT|I/E|INT|EXT|EST)[. ]\s*", re.IGN
 FORCED_HEADING = re.compile(r"\.[^\W_]")
 SCENE_NUMBER = re.compile(r"#([\w.-]+)#$")
 HEADING_DASH = re.compile(r" (?:--?|–|—) ")
+EXTENSION = re.compile(r"\((?:[^()]|\([^()]*\))*\)")  # Such as (V.O.) or (cont'd).
 TITLE_KEY = re.compile(r"(?:title|credit|authors?|source|draft date|contact):", re.IGNORECASE)
 
 NOTE = re.compile(r"\[\[(?:(?!\n\n|\[\[).)*?\]\]", re.DOTALL)  # It ends within its paragraph.
@@ -216,7 +217,8 @@ def _speaker(paragraph):
 
     cue = paragraph[0]
     name = " ".join(cue.removeprefix("@").removesuffix("^").partition("(")[0].split())
-    if cue.startswith("@") or (name.isupper() and not name.endswith(":")):
+    is_in_capitals = name.isupper() and EXTENSION.sub("", cue).isupper()
+    if cue.startswith("@") or (is_in_capitals and not name.endswith(":")):
         return unicodedata.normalize("NFC", name).upper()
     return None
 
