@@ -64,6 +64,11 @@ test "action that starts with a name and a parenthesis isn't a speech" {
   expect scenes_of("INT. A\n\n{action}") == scenes_of("INT. A\n\n!{action}")
 }
 
+test "dialogue may start with # or =" {
+  line = each("#1 fan, that's me.", "#blessed", "=)")
+  expect scenes_of("INT. A\n\nAL\n{line}") == scenes_of("INT. A\n\nAL\nHello.")
+}
+
 test "someone who speaks above the first heading is in the first scene's cast" {
   scenes = scenes_of("OVER BLACK\n\nIDA (V.O.)\nOnce.\n\nINT. A\n\nAL\nHello.\n\nINT. B")
   expect scenes[0].cast == ["AL", "IDA"] and scenes[1].cast.is_empty()
