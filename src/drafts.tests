@@ -72,25 +72,45 @@ fn cut_of_lines(scraps: Scraps) -> Text {
 }
 
 // Other paragraphs, which have no speaker.
-table Other     | typed: Str                 | height: Int {
-  transition    | "CUT TO:"                  | 1
-  shout         | "BANG!"                    | 1
-  forced_action | "!THE DOOR\nopens on IDA." | 2
-  ellipsis      | "...and then"              | 1
-  interior      | "Interior lights flicker.\nest. 1900, says the sign." | 2
-  section       | "# Act two"                | 0
-  synopsis      | "= IDA leaves."            | 0
-  page_break    | "==="                      | 0
-  extra_blanks  | "\n \n"                    | 0
+table Other      | typed: Str                 | height: Int {
+  transition     | "CUT TO:"                  | 1
+  shout          | "BANG!"                    | 1
+  forced_action  | "!THE DOOR\nopens on IDA." | 2
+  ellipsis       | "...and then"              | 1
+  interior       | "Interior lights flicker.\nest. 1900, says the sign." | 2
+  section        | "# Act two"                | 0
+  tight_section  | "#Act two"                 | 0
+  tight_synopsis | "=IDA leaves."             | 0
+  synopsis       | "= IDA leaves."            | 0
+  page_break     | "==="                      | 0
+  extra_blanks   | "\n \n"                    | 0
 }
 
 // In parentheses, the longest word just fits a parenthetical's line.
 type WordSize = Int where 1 <= it <= 23
 type Repeats = Int where 0 <= it <= 12
-data Line { word: WordSize, repeats: Repeats, last_word: WordSize, hidden: Hidden?, is_aside: Bool }
+
+// These mean something at the start of a paragraph, but not further down.
+table Mark | typed: Str {
+  section  | "#"
+  synopsis | "="
+  centered | ">"
+  lyric    | "~"
+  speaker  | "@"
+}
+
+data Line {
+  mark: Mark?,
+  word: WordSize,
+  repeats: Repeats,
+  last_word: WordSize,
+  hidden: Hidden?,
+  is_aside: Bool,
+}
 
 fn Line.words(self) -> List<Text> {
-  List.filled(@repeats, "x".repeat(@word)) + ["é".repeat(@last_word)]
+  words = List.filled(@repeats, "x".repeat(@word)) + ["é".repeat(@last_word)]
+  if @mark is some(mark) { ["{mark.typed}x"] + words } else { words }
 }
 
 fn Line.typed(self) -> Text {
@@ -134,9 +154,10 @@ table Sequel | typed: Str {
 fn Introduction.typed(self) -> Text { "{@cue.typed.trim_prefix("@")}{@sequel.typed}" }
 
 type Lines = List<Line> where 1 <= it.size <= 3
+type ActionLines = Lines where it[0].mark is none
 
 type Paragraph =
-  | action(Lines)
+  | action(ActionLines)
   | introduction(Introduction, Lines)
   | speech(Divider, Cue, Hidden?, Lines)
   | hidden(Hidden)
