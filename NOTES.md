@@ -7,7 +7,7 @@
 - **Who pays for very short scenes?** Each gets a whole eighth, and the sum has to be exact, so longer scenes give those eighths up. In a script with many very short scenes, a long one can be counted more than an eighth under its true length.
 - **What about a scene that's longer than the daily target?** It can't be on two days, so it gets a day of its own, marked as over the target.
 - **How many locations may one day have?** The spec gives no limit, so small locations share a day for as long as they fit under the target.
-- **What if hidden text is typed by accident?** A `/*` outside a note starts a cut, which runs to the next `*/`, taking any scenes between them. A line that starts with # or = is a section or a synopsis, even in dialogue. Neither gives a warning.
+- **What if hidden text is typed by accident?** A `/*` outside a note starts a cut, which runs to the next `*/`, taking any scenes between them. A line that starts with # or = and then a space is a section or a synopsis, even in dialogue. Neither gives a warning.
 
 ## Rules that must always hold
 1. I never get a board unless every scene has at least one eighth, and the counts add up exactly to the script's page total, rounded up to the next eighth.
@@ -21,7 +21,7 @@
 
 ## Other rules
 - A page has 55 lines. Action wraps at 61 characters, dialogue at 35 and parentheticals at 25, with one blank line between paragraphs. Dual dialogue counts as one speech after the other. An accented letter is one character.
-- The title page, notes, cut passages, sections, synopses and forced page breaks take no space. A note or a cut that's never closed counts as ordinary text.
+- The title page, notes, cut passages, sections, synopses and forced page breaks take no space. A note or a cut that's never closed counts as ordinary text. So does a line such as "#1 fan" or "=)", unless it starts a paragraph.
 - A cut of several lines, a section, a synopsis or a page break will do for the blank line above a heading or a speech.
 - There's a title page if the script starts with Title:, Credit:, Author:, Authors:, Source:, Draft date: or Contact:, leaving aside notes and cuts. It ends at a blank line, or at one that begins as a heading does.
 - A scene starts at a line that begins with INT, EXT, EST, INT/EXT or I/E, or with one full stop. The line has to start a paragraph or be in capitals. Anything above the first heading is part of the first scene, including whoever speaks there.

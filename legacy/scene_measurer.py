@@ -20,6 +20,7 @@ FORCED_HEADING = re.compile(r"\.[^\W_]")
 SCENE_NUMBER = re.compile(r"#([\w.-]+)#$")
 HEADING_DASH = re.compile(r" (?:--?|–|—) ")
 EXTENSION = re.compile(r"\((?:[^()]|\([^()]*\))*\)")  # Such as (V.O.) or (cont'd).
+OUTLINE = re.compile(r"(?:#+|=+)(?:\s|$)")  # A section, a synopsis or a page break.
 TITLE_KEY = re.compile(r"(?:title|credit|authors?|source|draft date|contact):", re.IGNORECASE)
 
 NOTE = re.compile(r"\[\[(?:(?!\n\n|\[\[).)*?\]\]", re.DOTALL)  # It ends within its paragraph.
@@ -121,7 +122,7 @@ def _printed_lines(text):
     if lines and TITLE_KEY.match(lines[0]):
         lines = itertools.dropwhile(lambda line: line and not _is_heading(line), lines)
 
-    lines = [GAP if _is_outline(line) else line for line in lines]
+    lines = [GAP if OUTLINE.match(line) else line for line in lines]
     return [line for above, line in zip([GAP] + lines, lines) if not above == line == GAP]
 
 
@@ -156,11 +157,6 @@ def _mask_cut(match):
     return match["note"] or (HIDDEN_LINES if "\n" in match[0] else HIDDEN)
 
 
-def _is_outline(line):
-    """Whether this is a section, a synopsis or a page break."""
-    return line.startswith(("#", "="))
-
-
 def _paragraphs(lines):
     """Groups lines into paragraphs. A heading is always a paragraph by itself."""
     paragraph = []
@@ -169,6 +165,10 @@ def _paragraphs(lines):
             if not _ends_at_gap(paragraph, _two_below(lines, index)):
                 continue
             line = ""
+
+        # At the start of a paragraph, a section or a synopsis needs no space after its mark.
+        if not paragraph and line.startswith(("#", "=")):
+            continue
 
         # A heading in capitals counts even if the writer left out the blank line above it.
         is_heading = _is_heading(line) and (not paragraph or line.isupper())
