@@ -142,6 +142,11 @@ test "a title page doesn't swallow a heading that's right below it" {
   expect scenes_of("Title: Rain\nINT. A") == scenes_of("INT. A")
 }
 
+test "an indented line on the title page isn't a scene" {
+  line = each("    ext. 204", "\tEst. 1900", "   INT. SALES: ACME FILMS")
+  expect scenes_of("Title: Rain\nContact:\n{line}\n    555 0100\n\nINT. A") == scenes_of("INT. A")
+}
+
 test "notes and cuts in or above the title page take no space, and hold no scenes" {
   opening = each(
     "[[second draft]]\nTitle: Rain",
