@@ -199,7 +199,28 @@ data DraftScene {
 
 type DraftScenes = List<DraftScene> where 1 <= it.size <= 8
 
-pub type Draft { has_title: Bool, opening: Paragraphs, scenes: DraftScenes, is_from_windows: Bool }
+// A value on the title page, which could pass for part of the script.
+type TitleValue = heading(Setting, Place) | cue(Cue) | hidden(Hidden)
+type TitleValues = List<TitleValue> where it.size <= 4
+data TitlePage { contact: TitleValues, has_tabs: Bool }
+
+fn TitlePage.typed(self) -> Text {
+  indent = if @has_tabs { "\t" } else { "   " }
+  values = @contact.map(value => match value {
+    :heading(setting, place) => "\n{indent}{setting.typed}{place.typed}"
+    :cue(cue) => "\n{indent}{cue.typed}"
+    :hidden(hidden) => "\n{indent}{hidden.typed()}"
+  })
+
+  "Title: Rain\nContact:{values.join("")}\nAUTHOR: ANN"
+}
+
+pub type Draft {
+  title: TitlePage?,
+  opening: Paragraphs,
+  scenes: DraftScenes,
+  is_from_windows: Bool,
+}
 
 fn add_paragraphs(edit text: Text, paragraphs: [Paragraph]) {
   for index, paragraph in paragraphs {
@@ -216,7 +237,7 @@ fn add_paragraphs(edit text: Text, paragraphs: [Paragraph]) {
 }
 
 pub fn Draft.typed(self) -> Text {
-  var text = if @has_title { "Title: Rain\nAUTHOR: ANN" } else { "" }
+  var text = if @title is some(page) { page.typed() } else { "" }
   add_paragraphs(edit text, @opening)
   for index, scene in @scenes {
     number = if scene.has_number { " #{90 - index}A#" } else { "" }
