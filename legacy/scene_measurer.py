@@ -117,13 +117,27 @@ def _share_out_eighths(scenes, total):
 
 def _printed_lines(text):
     """The script's lines, without the title page or anything else that isn't printed."""
-    lines = _without_hidden(line.strip() for line in text.removeprefix("\ufeff").splitlines())
-    lines = list(itertools.dropwhile(lambda line: line in ("", GAP), lines))
-    if lines and TITLE_KEY.match(lines[0]):
-        lines = itertools.dropwhile(lambda line: line and not _is_heading(line), lines)
-
+    lines = _without_hidden(line.rstrip() for line in text.removeprefix("\ufeff").splitlines())
+    lines = [line.lstrip() for line in _below_title_page(lines)]
     lines = [GAP if OUTLINE.match(line) else line for line in lines]
     return [line for above, line in zip([GAP] + lines, lines) if not above == line == GAP]
+
+
+def _below_title_page(lines):
+    lines = list(itertools.dropwhile(lambda line: line in ("", GAP), lines))
+    if not lines or not TITLE_KEY.match(lines[0].lstrip()):
+        return lines
+
+    # A line that's indented further than the first is a key's value, even if it's "ext. 204".
+    def is_on_page(line):
+        is_value = len(_indent(line)) > len(_indent(lines[0]))
+        return line and (is_value or not _is_heading(line.lstrip()))
+
+    return itertools.dropwhile(is_on_page, lines)
+
+
+def _indent(line):
+    return line[:len(line) - len(line.lstrip(" \t"))]
 
 
 def _without_hidden(lines):
@@ -139,7 +153,7 @@ def _without_hidden(lines):
 
         # A line that held only a note goes altogether, since a blank one would end its paragraph.
         if shown := MASK.sub("", line).strip():
-            yield shown
+            yield _indent(line) + shown
 
         if ends.endswith(HIDDEN_LINES):
             yield GAP

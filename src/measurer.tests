@@ -139,7 +139,8 @@ test "notes and cuts that are never closed are printed, and don't slow the measu
 }
 
 test "a title page doesn't swallow a heading that's right below it" {
-  expect scenes_of("Title: Rain\nINT. A") == scenes_of("INT. A")
+  margin = each("", "    ")
+  expect scenes_of("{margin}Title: Rain\n{margin}INT. A") == scenes_of("INT. A")
 }
 
 test "an indented line on the title page isn't a scene" {
