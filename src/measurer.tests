@@ -89,6 +89,11 @@ test "a note between two words leaves one space" {
   expect lines_of("INT. A\n\n{"x".repeat(30)} {hidden} {"x".repeat(31)}") == [4]
 }
 
+test "a line of two spaces keeps a speech or a note going" {
+  expect lines_of("INT. A\n\nAL\nWell.\n  \n{"x".repeat(36)}") == [7]
+  expect scenes_of("INT. A\n\n[[Was:\n  \nINT. OLD\nIDA\nGone.]]") == scenes_of("INT. A")
+}
+
 test "an accented letter is one character, however it's encoded" {
   letter = each("\u{e9}", "e\u{301}")
   expect lines_of("INT. A\n\n{letter.repeat(61)}") == [3]
