@@ -37,6 +37,7 @@ table Scrap   | typed: Str     | ends_note: Bool {
   cut_closes  | "*/"           | false
   note_opens  | "[["           | true
   note_closes | "]]"           | true
+  two_spaces  | "\n  \nINT. X" | false
   blank_line  | "\n\nIDA\nOh." | true
 }
 
@@ -55,11 +56,18 @@ fn Hidden.typed(self) -> Text {
 fn joined(scraps: [Scrap]) -> Text { scraps.map(scrap => scrap.typed).join(" ") }
 
 // What's typed between a paragraph and the heading or speech below it.
-type Divider = blank_line | cut_lines(Scraps) | cut_from_line_end(Scraps) | section | page_break
+type Divider =
+  | blank_line
+  | two_spaces
+  | cut_lines(Scraps)
+  | cut_from_line_end(Scraps)
+  | section
+  | page_break
 
 fn Divider.typed(self) -> Text {
   match self {
     :blank_line => "\n\n"
+    :two_spaces => "\n  \n"
     :cut_lines(scraps) => "\n{cut_of_lines(scraps)}\n"
     :cut_from_line_end(scraps) => " {cut_of_lines(scraps)}\n"
     :section => "\n## Act two\n"
@@ -156,20 +164,24 @@ fn Introduction.typed(self) -> Text { "{@cue.typed.trim_prefix("@")}{@sequel.typ
 type Lines = List<Line> where 1 <= it.size <= 3
 type ActionLines = Lines where it[0].mark is none
 
+type MoreLines = List<Lines> where it.size <= 2
+
 type Paragraph =
   | action(ActionLines)
   | introduction(Introduction, Lines)
-  | speech(Divider, Cue, Hidden?, Lines)
+  | speech(Divider, Cue, Hidden?, Lines, MoreLines)
   | hidden(Hidden)
   | other(Other)
 
+fn typed_lines(lines: [Line]) -> Text { lines.map(line => line.typed()).join("\n") }
+
 fn Paragraph.typed(self) -> Text {
   match self {
-    :action(lines) => lines.map(line => line.typed()).join("\n")
-    :introduction(first, lines) => "{first.typed()}\n{lines.map(line => line.typed()).join("\n")}"
-    :speech(_, cue, hidden, lines) => {
+    :action(lines) => typed_lines(lines)
+    :introduction(first, lines) => "{first.typed()}\n{typed_lines(lines)}"
+    :speech(_, cue, hidden, lines, more) => {
       between = if hidden is some(it) { "\n{it.typed()}\n" } else { "\n" }
-      "{cue.typed}{between}{lines.map(line => line.typed()).join("\n")}"
+      "{cue.typed}{between}{([lines] + more).map(part => typed_lines(part)).join("\n  \n")}"
     }
     :hidden(hidden) => hidden.typed()
     :other(other) => other.typed
@@ -180,7 +192,8 @@ fn Paragraph.height(self) -> Int {
   match self {
     :action(lines) => lines.sum(line => line.height(61, 61))
     :introduction(_, lines) => 1 + lines.sum(line => line.height(61, 61))
-    :speech(_, _, _, lines) => 1 + lines.sum(line => line.height(35, 25))
+    :speech(_, _, _, lines, more) =>
+      ([lines] + more).sum(part => 1 + part.sum(line => line.height(35, 25)))
     :hidden(_) => 0
     :other(other) => other.height
   }
@@ -226,7 +239,7 @@ fn add_paragraphs(edit text: Text, paragraphs: [Paragraph]) {
   for index, paragraph in paragraphs {
     // With no blank line below it, a shout would be a cue, and the title page would go on.
     can_run_on = index == 0 or paragraphs[index - 1] is :other(:shout)
-    divider = if paragraph is :speech(drawn, _, _, _) and not can_run_on {
+    divider = if paragraph is :speech(drawn, _, _, _, _) and not can_run_on {
       drawn
     } else {
       Divider.blank_line
@@ -262,7 +275,7 @@ pub fn Draft.measured(self) -> List<Measured> {
     heights = [1] + paragraphs.map(paragraph => paragraph.height()).filter(height => height > 0)
     blanks = if index == @scenes.size - 1 { heights.size - 1 } else { heights.size }
     speakers = paragraphs.filter_map(paragraph => {
-      if paragraph is :speech(_, cue, _, _) { some("{cue.speaker}") } else { none }
+      if paragraph is :speech(_, cue, _, _, _) { some("{cue.speaker}") } else { none }
     })
 
     Measured {
