@@ -22,6 +22,7 @@
 ## Other rules
 - A page has 55 lines. Action wraps at 61 characters, dialogue at 35 and parentheticals at 25, with one blank line between paragraphs. Dual dialogue counts as one speech after the other. An accented letter is one character.
 - The title page, notes, cut passages, sections, synopses and forced page breaks take no space. A note or a cut that's never closed counts as ordinary text. So does a line such as "#1 fan" or "=)", unless it starts a paragraph.
+- A line of exactly two spaces keeps a note going, and a speech too unless a heading or another speech is next.
 - A cut of several lines, a section, a synopsis or a page break will do for the blank line above a heading or a speech.
 - There's a title page if the script starts with Title:, Credit:, Author:, Authors:, Source:, Draft date: or Contact:, leaving aside notes and cuts. It ends at a blank line, or at one that begins as a heading does and isn't indented under its key.
 - A scene starts at a line that begins with INT, EXT, EST, INT/EXT or I/E, or with one full stop. The line has to start a paragraph or be in capitals. Anything above the first heading is part of the first scene, including whoever speaks there.

@@ -34,6 +34,9 @@ MASK = re.compile(r"(?<= )[\0\f]+ |[\0\f]+")  # Between two spaces, it takes one
 # This stands for lines that aren't printed, and may have been typed over a blank one.
 GAP = "\0"
 
+# Fountain's way to leave a line blank without ending a speech or a note.
+PAUSE = "  "
+
 
 class ScriptError(ValueError):
     """The script can't be measured."""
@@ -117,21 +120,22 @@ def _share_out_eighths(scenes, total):
 
 def _printed_lines(text):
     """The script's lines, without the title page or anything else that isn't printed."""
-    lines = _without_hidden(line.rstrip() for line in text.removeprefix("\ufeff").splitlines())
-    lines = [line.lstrip() for line in _below_title_page(lines)]
+    lines = text.removeprefix("\ufeff").splitlines()
+    lines = _without_hidden(line if line == PAUSE else line.rstrip() for line in lines)
+    lines = [line if line == PAUSE else line.lstrip() for line in _below_title_page(lines)]
     lines = [GAP if OUTLINE.match(line) else line for line in lines]
     return [line for above, line in zip([GAP] + lines, lines) if not above == line == GAP]
 
 
 def _below_title_page(lines):
-    lines = list(itertools.dropwhile(lambda line: line in ("", GAP), lines))
+    lines = list(itertools.dropwhile(lambda line: line in ("", GAP, PAUSE), lines))
     if not lines or not TITLE_KEY.match(lines[0].lstrip()):
         return lines
 
     # A line that's indented further than the first is a key's value, even if it's "ext. 204".
     def is_on_page(line):
         is_value = len(_indent(line)) > len(_indent(lines[0]))
-        return line and (is_value or not _is_heading(line.lstrip()))
+        return line.strip() and (is_value or not _is_heading(line.lstrip()))
 
     return itertools.dropwhile(is_on_page, lines)
 
@@ -177,6 +181,12 @@ def _paragraphs(lines):
     for index, line in enumerate(lines):
         if line == GAP:
             if not _ends_at_gap(paragraph, _two_below(lines, index)):
+                continue
+            line = ""
+        elif line == PAUSE:
+            below = _two_below(lines, index)
+            if _speaker(paragraph) and below and not _ends_at_gap(paragraph, below):
+                paragraph.append("")
                 continue
             line = ""
 

@@ -164,7 +164,9 @@ fn Introduction.typed(self) -> Text { "{@cue.typed.trim_prefix("@")}{@sequel.typ
 type Lines = List<Line> where 1 <= it.size <= 3
 type ActionLines = Lines where it[0].mark is none
 
-type MoreLines = List<Lines> where it.size <= 2
+// A speech's further paragraphs. One that started with a cue would be the next speech.
+type Continuation = Lines where it[0].mark is not some(:speaker)
+type MoreLines = List<Continuation> where it.size <= 2
 
 type Paragraph =
   | action(ActionLines)
@@ -172,6 +174,8 @@ type Paragraph =
   | speech(Divider, Cue, Hidden?, Lines, MoreLines)
   | hidden(Hidden)
   | other(Other)
+
+fn parts(first: Lines, more: MoreLines) -> List<Lines> { [first] + more.map(part => Lines(part)) }
 
 fn typed_lines(lines: [Line]) -> Text { lines.map(line => line.typed()).join("\n") }
 
@@ -181,7 +185,7 @@ fn Paragraph.typed(self) -> Text {
     :introduction(first, lines) => "{first.typed()}\n{typed_lines(lines)}"
     :speech(_, cue, hidden, lines, more) => {
       between = if hidden is some(it) { "\n{it.typed()}\n" } else { "\n" }
-      "{cue.typed}{between}{([lines] + more).map(part => typed_lines(part)).join("\n  \n")}"
+      "{cue.typed}{between}{parts(lines, more).map(part => typed_lines(part)).join("\n  \n")}"
     }
     :hidden(hidden) => hidden.typed()
     :other(other) => other.typed
@@ -193,7 +197,7 @@ fn Paragraph.height(self) -> Int {
     :action(lines) => lines.sum(line => line.height(61, 61))
     :introduction(_, lines) => 1 + lines.sum(line => line.height(61, 61))
     :speech(_, _, _, lines, more) =>
-      ([lines] + more).sum(part => 1 + part.sum(line => line.height(35, 25)))
+      parts(lines, more).sum(part => 1 + part.sum(line => line.height(35, 25)))
     :hidden(_) => 0
     :other(other) => other.height
   }

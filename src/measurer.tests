@@ -94,6 +94,12 @@ test "a line of two spaces keeps a speech or a note going" {
   expect scenes_of("INT. A\n\n[[Was:\n  \nINT. OLD\nIDA\nGone.]]") == scenes_of("INT. A")
 }
 
+test "a cue below a line of two spaces starts another speech" {
+  cue = each("BO", "@x é")
+  expect scenes_of("INT. A\n\nAL\nWell.\n  \n{cue}\nNo.")
+    == scenes_of("INT. A\n\nAL\nWell.\n\n{cue}\nNo.")
+}
+
 test "an accented letter is one character, however it's encoded" {
   letter = each("\u{e9}", "e\u{301}")
   expect lines_of("INT. A\n\n{letter.repeat(61)}") == [3]
