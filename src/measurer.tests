@@ -174,6 +174,12 @@ test "a byte-order mark and Windows line endings change nothing" {
     == scenes_of("INT. A\n\nMARA\nHello.")
 }
 
+test "an invisible mark doesn't hide a heading, or make two people of one" {
+  mark = each("\u{feff}", "\u{200f}")
+  expect scenes_of("INT. A\n\n{mark}INT. B\n\n@{mark}דנה\nכן\n\n@דנה\nלא")
+    == scenes_of("INT. A\n\nINT. B\n\n@דנה\nכן\n\n@דנה\nלא")
+}
+
 test "the page total counts every line" {
   expect Script.parse("INT. A\n\nRain.\n\nINT. B").page_total()
     == PageTotal { lines: 5, lines_per_page: 55 }
