@@ -274,3 +274,32 @@ test "a script that mixes dialogue, wrapping, notes and cuts is measured by the 
   expect script.page_total() == PageTotal { lines: sizes.sum(), lines_per_page: 55 }
   expect scenes.map(scene => scene.eighths) == shared_out(sizes)
 }
+
+table Invisible | typed: Str {
+  byte_order    | "\u{feff}"
+  zero_width    | "\u{200b}"
+  word_joiner   | "\u{2060}"
+  soft_hyphen   | "\u{ad}"
+  left_to_right | "\u{200e}"
+  right_to_left | "\u{200f}"
+  arabic_letter | "\u{61c}"
+  embedding     | "\u{202b}"
+  isolate       | "\u{2067}"
+}
+
+type Spacing = Int where 1 <= it <= 20
+
+test "invisible marks change nothing, wherever they are" (
+  draft: Draft,
+  mark: Invisible,
+  spacing: Spacing,
+) {
+  text = draft.typed()
+  var marked = ""
+  for index, c in text.char_list() {
+    if index % spacing == 0 { marked.add(mark.typed) }
+    marked.push_char(c)
+  }
+
+  expect scenes_of(marked) == scenes_of(text)
+}
