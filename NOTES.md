@@ -33,4 +33,4 @@
 - A length leaves out a part that's zero, as in "2" and "3/8".
 - A day may reach the target exactly.
 - A day is filled with whatever fits and calls the fewest extra actors, from its own location first. Day and night scenes may share a day.
-- On the board, a control character from the script is shown as U+FFFD. So is a direction mark, except that a heading on a strip leaves out the invisible ones.
+- Byte-order marks, direction marks, zero-width spaces and soft hyphens are left out, wherever they are. On the board, a control character from the script is shown as U+FFFD.

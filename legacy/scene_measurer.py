@@ -23,6 +23,9 @@ EXTENSION = re.compile(r"\((?:[^()]|\([^()]*\))*\)")  # Such as (V.O.) or (cont'
 OUTLINE = re.compile(r"(?:#+|=+)(?:\s|$)")  # A section, a synopsis or a page break.
 TITLE_KEY = re.compile(r"(?:title|credit|authors?|source|draft date|contact):", re.IGNORECASE)
 
+# Byte-order marks, direction marks and line-break hints. Joiners stay, since they change letters.
+INVISIBLE = re.compile(r"[\ufeff\u200e\u200f\u061c\u202a-\u202e\u2066-\u2069\u200b\u2060\xad]")
+
 NOTE = re.compile(r"\[\[(?:(?!\n\n|\[\[).)*?\]\]", re.DOTALL)  # It ends within its paragraph.
 NOTE_OR_CUT = re.compile(rf"(?P<note>{NOTE.pattern})|/\*.*?\*/", re.DOTALL)
 
@@ -120,7 +123,7 @@ def _share_out_eighths(scenes, total):
 
 def _printed_lines(text):
     """The script's lines, without the title page or anything else that isn't printed."""
-    lines = text.removeprefix("\ufeff").splitlines()
+    lines = INVISIBLE.sub("", text).splitlines()
     lines = _without_hidden(line if line == PAUSE else line.rstrip() for line in lines)
     lines = [line if line == PAUSE else line.lstrip() for line in _below_title_page(lines)]
     lines = [GAP if OUTLINE.match(line) else line for line in lines]
