@@ -30,6 +30,16 @@ test "a script is split at its headings" {
   ]
 }
 
+test "a place is one location, however its heading is punctuated" {
+  heading = each("INT. / EXT. AL'S CAR", "INT - AL'S CAR - DAY", "INT\tAL'S CAR", "INT. AL’S CAR")
+  expect scenes_of("EXT. AL'S CAR\n\n{heading}").map(scene => scene.location)
+    == ["AL'S CAR", "AL'S CAR"]
+}
+
+test "a curly apostrophe doesn't make two people of one" {
+  expect scenes_of("INT. A\n\nO'NEIL\nYes.\n\nO’NEIL\nNo.")[0].cast == ["O'NEIL"]
+}
+
 test "the cast is whoever speaks" {
   scenes = scenes_of("""
     INT. HALL - DAY
