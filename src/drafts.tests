@@ -1,19 +1,48 @@
 // Scripts for tests to draw. Each part says how it's typed, and how the rules in NOTES.md measure
 // it.
 
-table Setting  | typed: Str {
-  inside       | "INT. "
-  outside      | "ext. "
-  both         | "INT./EXT. "
-  short        | "I/E "
-  establishing | "EST. "
-  forced       | "."
+table Side     | typed: Str {
+  inside       | "INT"
+  outside      | "ext"
+  short        | "I/E"
+  establishing | "EST"
+}
+
+table Slash   | typed: Str {
+  tight       | "/"
+  after_stop  | "./"
+  spaced      | " / "
+  spaced_stop | ". / "
+  space_after | "./ "
+}
+
+table Lead   | typed: Str {
+  stop       | ". "
+  tight_stop | "."
+  space      | " "
+  tab        | "\t"
+  dash       | " - "
+  stop_dash  | ". — "
+}
+
+// What's typed in a heading before its place.
+type Setting = one(Side, Lead) | inside_first(Slash, Lead) | outside_first(Slash, Lead) | forced
+
+fn Setting.typed(self) -> Text {
+  match self {
+    :one(side, lead) => "{side.typed}{lead.typed}"
+    :inside_first(slash, lead) => "INT{slash.typed}EXT{lead.typed}"
+    :outside_first(slash, lead) => "Ext{slash.typed}Int{lead.typed}"
+    :forced => "."
+  }
 }
 
 table Place | typed: Str              | location: Str {
   house     | "HOUSE"                 | "HOUSE"
   kitchen   | "House - Kitchen - DAY" | "HOUSE"
   cafe      | "cafe\u{301} — night"   | "CAFÉ"
+  straight  | "AL'S BAR"              | "AL'S BAR"
+  curly     | "Al’s bar"              | "AL'S BAR"
   drive_in  | "DRIVE-IN  LOT -- DUSK" | "DRIVE-IN LOT"
 }
 
@@ -22,6 +51,8 @@ table Cue    | typed: Str                    | speaker: Str {
   voice_over | "MARA (V.O.)"                 | "MARA"
   extensions | "MARA (O.S.) (as (old) self)" | "MARA"
   dual       | "OLD TOM (cont'd) ^"          | "OLD TOM"
+  straight   | "O'NEIL"                      | "O'NEIL"
+  curly      | "O’NEIL"                      | "O'NEIL"
   forced     | "@McCoy"                      | "MCCOY"
   accented   | "ZOË"                         | "ZOË"
   combining  | "ZOE\u{308}"                  | "ZOË"
@@ -224,7 +255,7 @@ data TitlePage { contact: TitleValues, has_tabs: Bool }
 fn TitlePage.typed(self) -> Text {
   indent = if @has_tabs { "\t" } else { "   " }
   values = @contact.map(value => match value {
-    :heading(setting, place) => "\n{indent}{setting.typed}{place.typed}"
+    :heading(setting, place) => "\n{indent}{setting.typed()}{place.typed}"
     :cue(cue) => "\n{indent}{cue.typed}"
     :hidden(hidden) => "\n{indent}{hidden.typed()}"
   })
@@ -259,7 +290,7 @@ pub fn Draft.typed(self) -> Text {
   for index, scene in @scenes {
     number = if scene.has_number { " #{90 - index}A#" } else { "" }
     hidden = if scene.hidden is some(it) { it.typed() } else { "" }
-    text.add("{scene.divider.typed()}{scene.setting.typed}{scene.place.typed}{number} {hidden}")
+    text.add("{scene.divider.typed()}{scene.setting.typed()}{scene.place.typed}{number} {hidden}")
     add_paragraphs(edit text, scene.body)
   }
 
