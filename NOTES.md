@@ -27,7 +27,7 @@
 - There's a title page if the script starts with Title:, Credit:, Author:, Authors:, Source:, Draft date: or Contact:, leaving aside notes and cuts. It ends at a blank line, or at one that begins as a heading does and isn't indented under its key.
 - A scene starts at a line that begins with INT, EXT, EST, INT/EXT or I/E, or with one full stop. The line has to start a paragraph or be in capitals. Anything above the first heading is part of the first scene, including whoever speaks there.
 - A scene's number is the one in its heading, as in `#12A#`, or else its place in the script. A script is refused if two scenes have the same number, or if it has no scenes.
-- A location is the heading up to its first dash with spaces around it, without INT or EXT, and in capitals. So INT. HOUSE - KITCHEN - DAY and EXT. HOUSE - NIGHT are one location.
+- A location is what follows INT or EXT in the heading, up to the next dash with spaces around it. So INT. HOUSE - KITCHEN - DAY and EXT - HOUSE - NIGHT are one location. Locations and speakers are written in capitals, with straight apostrophes.
 - A scene's cast is whoever speaks in it, voice-overs included. Someone who is only in the action isn't listed. A speaker's line starts with @, or is all in capitals apart from what's in parentheses.
 - Each scene's eighths are rounded down, to no less than one. The difference from the page total is then settled an eighth at a time, with whichever scene that leaves nearest its true length.
 - A length leaves out a part that's zero, as in "2" and "3/8".

@@ -15,10 +15,10 @@ ACTION_WIDTH = 61
 DIALOGUE_WIDTH = 35
 PARENTHETICAL_WIDTH = 25
 
-SETTING = re.compile(r"(?:INT\.?/EXT|EXT\.?/INT|I/E|INT|EXT|EST)[. ]\s*", re.IGNORECASE)
+SETTING = re.compile(r"(?:(?:INT|EXT)\.? ?/ ?(?:INT|EXT)|I/E|INT|EXT|EST)[.\s]", re.IGNORECASE)
 FORCED_HEADING = re.compile(r"\.[^\W_]")
 SCENE_NUMBER = re.compile(r"#([\w.-]+)#$")
-HEADING_DASH = re.compile(r" (?:--?|–|—) ")
+HEADING_DASH = re.compile(r"(?:^| )(?:--?|–|—) ")
 EXTENSION = re.compile(r"\((?:[^()]|\([^()]*\))*\)")  # Such as (V.O.) or (cont'd).
 OUTLINE = re.compile(r"(?:#+|=+)(?:\s|$)")  # A section, a synopsis or a page break.
 TITLE_KEY = re.compile(r"(?:title|credit|authors?|source|draft date|contact):", re.IGNORECASE)
@@ -234,7 +234,13 @@ def _is_heading(line):
 def _location(heading):
     """The place that the crew travels to: HOUSE, for INT. HOUSE - KITCHEN - DAY."""
     setting = SETTING.match(heading)
-    return HEADING_DASH.split(heading[setting.end():] if setting else heading)[0]
+    parts = HEADING_DASH.split(heading[setting.end():].lstrip() if setting else heading)
+    return _one_spelling(next(filter(None, parts), ""))
+
+
+def _one_spelling(name):
+    """Writes a place's or a person's name the same way, however it was typed."""
+    return unicodedata.normalize("NFC", name).upper().replace("’", "'")
 
 
 def _speaker(paragraph):
@@ -246,7 +252,7 @@ def _speaker(paragraph):
     name = " ".join(cue.removeprefix("@").removesuffix("^").partition("(")[0].split())
     is_in_capitals = name.isupper() and EXTENSION.sub("", cue).isupper()
     if cue.startswith("@") or (is_in_capitals and not name.endswith(":")):
-        return unicodedata.normalize("NFC", name).upper()
+        return _one_spelling(name)
     return None
 
 
