@@ -122,7 +122,7 @@ def _share_out_eighths(scenes, total):
 
 
 def _printed_lines(text):
-    """The script's lines, without the title page or anything else that isn't printed."""
+    """The lines that are printed, below any title page. Some may be a GAP or a PAUSE."""
     lines = INVISIBLE.sub("", text).splitlines()
     lines = _without_hidden(line if line == PAUSE else line.rstrip() for line in lines)
     lines = [line if line == PAUSE else line.lstrip() for line in _below_title_page(lines)]
@@ -182,16 +182,11 @@ def _paragraphs(lines):
     """Groups lines into paragraphs. A heading is always a paragraph by itself."""
     paragraph = []
     for index, line in enumerate(lines):
-        if line == GAP:
-            if not _ends_at_gap(paragraph, _two_below(lines, index)):
+        if line in (GAP, PAUSE):
+            if not _goes_on(paragraph, line, _two_below(lines, index)):
+                line = ""
+            elif line == GAP:
                 continue
-            line = ""
-        elif line == PAUSE:
-            below = _two_below(lines, index)
-            if _speaker(paragraph) and below and not _ends_at_gap(paragraph, below):
-                paragraph.append("")
-                continue
-            line = ""
 
         # At the start of a paragraph, a section or a synopsis needs no space after its mark.
         if not paragraph and line.startswith(("#", "=")):
@@ -218,13 +213,16 @@ def _two_below(lines, index):
     return list(itertools.takewhile(str.strip, printed[:2]))
 
 
-def _ends_at_gap(paragraph, below):
-    """Whether a heading or a speech is below. What's right below a cue is its own dialogue."""
+def _goes_on(paragraph, divider, below):
+    """Whether a paragraph goes on past a GAP or a PAUSE. A heading or a new speech ends it."""
     if below and _is_heading(below[0]):
-        return True
+        return False
+    if divider == PAUSE and not (below and _speaker(paragraph)):
+        return False
 
+    # What's right below a cue is its own dialogue, even if it's shouted.
     is_cue_above = len(paragraph) == 1 and _speaker(paragraph + below)
-    return bool(_speaker(below)) and not is_cue_above
+    return bool(is_cue_above) or not _speaker(below)
 
 
 def _is_heading(line):

@@ -80,10 +80,11 @@ type Hidden = note(Scraps) | cut(Scraps)
 fn Hidden.typed(self) -> Text {
   match self {
     :note(scraps) => "[[{joined(scraps.filter(scrap => not scrap.ends_note))}]]"
-    :cut(scraps) => "/*{joined(scraps.filter(scrap => scrap is not :cut_closes))}*/"
+    :cut(scraps) => "/*{inside_cut(scraps)}*/"
   }
 }
 
+fn inside_cut(scraps: [Scrap]) -> Text { joined(scraps.filter(scrap => scrap is not :cut_closes)) }
 fn joined(scraps: [Scrap]) -> Text { scraps.map(scrap => scrap.typed).join(" ") }
 
 // What's typed between a paragraph and the heading or speech below it.
@@ -106,9 +107,7 @@ fn Divider.typed(self) -> Text {
   }
 }
 
-fn cut_of_lines(scraps: Scraps) -> Text {
-  "/*\n{joined(scraps.filter(scrap => scrap is not :cut_closes))}\n*/"
-}
+fn cut_of_lines(scraps: Scraps) -> Text { "/*\n{inside_cut(scraps)}\n*/" }
 
 // Other paragraphs, which have no speaker.
 table Other      | typed: Str                 | height: Int {

@@ -101,6 +101,7 @@ test "a note between two words leaves one space" {
 
 test "a line of two spaces keeps a speech or a note going" {
   expect lines_of("INT. A\n\nAL\nWell.\n  \n{"x".repeat(36)}") == [7]
+  expect lines_of("INT. A\n\nAL\nWell.\n===\n  \n{"x".repeat(36)}") == [7]
   expect scenes_of("INT. A\n\n[[Was:\n  \nINT. OLD\nIDA\nGone.]]") == scenes_of("INT. A")
 }
 
