@@ -4,10 +4,14 @@
 - **Is half a page "1/2" or "4/8"?** Crews often write 4/8, but the spec says "reduced", so it's printed as 1/2. Both are read.
 - **Where does the page total come from?** A text file has no pages, so it's the measurer's own: the lines of the laid-out script over the lines on a page. Eight times that, rounded up, is what the counts must add up to.
 - **Which scenes are "involved" in a wrong sum?** If the sum is too high, those counted longer than their lines run, and if it's too low, those counted shorter. If there are none of those, it's every scene.
-- **Who pays for very short scenes?** Each gets a whole eighth, and the sum has to be exact, so longer scenes give those eighths up. In a script with many very short scenes, a long one can be counted more than an eighth under its true length.
+- **Who pays for very short scenes?** Each gets a whole eighth, and the sum has to be exact, so longer scenes give those eighths up. That can go a long way, with no warning: beside 30 one-line montage scenes, a scene of 2 1/4 pages is counted as 3/4, so its day is really over the target. The command could warn or refuse instead.
 - **What about a scene that's longer than the daily target?** It can't be on two days, so it gets a day of its own, marked as over the target.
 - **How many locations may one day have?** The spec gives no limit, so small locations share a day for as long as they fit under the target.
 - **What if hidden text is typed by accident?** A `/*` outside a note starts a cut, which runs to the next `*/`, taking any scenes between them. A line that starts with # or = and then a space is a section or a synopsis, even in dialogue. Neither gives a warning.
+- **Should doubtful headings get a warning?** A paragraph that starts ".45 caliber" becomes a scene, as Fountain says. So does "EXT. 204!" in dialogue, or "Est. 1900" on a title page if it isn't indented. But INT. McCOY'S isn't a scene if there's text right above it, and nor is a heading in bold.
+- **Should doubtful speakers get one?** As Fountain says, FADE OUT. with THE END right below it is a speech, and McCOY isn't a speaker without an @. MARA & TOM, MARA V.O. and `**MARA**` are each listed as another person.
+- **Which other headings are one location?** INT. CAR. DAY, INT. CAR, DAY and INT. CAR-DAY keep their DAY, since a place's name can have those marks too. So each is scheduled apart from the same car at night.
+- **Should an omitted scene be scheduled?** A heading such as `.OMITTED #12#` gets an eighth and a strip, like any other.
 
 ## Rules that must always hold
 1. I never get a board unless every scene has at least one eighth, and the counts add up exactly to the script's page total, rounded up to the next eighth.
