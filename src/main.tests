@@ -14,6 +14,9 @@ fn stopped(exit_code: u8, message: Str) -> CommandResult {
   CommandResult { exit_code, stderr: "eighths: {message}\n" }
 }
 
+// This many paragraphs of action, of one line each.
+fn rain(paragraphs: Size) -> Text { "Rain falls on the roof.\n\n".repeat(paragraphs) }
+
 test "the target is five pages unless another is given" with scenarios {
   with_script(one_page, () => {
     expect run_command("script") == CommandResult {
@@ -91,6 +94,30 @@ test "a sum that's an eighth short stops the command" with scenarios {
       the counts add up to less than the script's page total of 1. These scenes are involved:
         scene 1, INT. BARN: 28 lines, counted as 3/8
       """)
+  })
+}
+
+test "a heading or a speaker may be in bold, in italics or underlined" with scenarios {
+  script = "INT. CAR - DAY\n\n{rain(2)}AL\nHi.\n\n"
+    + "**INT. BAR - NIGHT** #7A#\n\n{rain(1)}**AL** (V.O.)\nHi.\n\nGUARD_2\nHalt.\n\n"
+    + "_*EXT. PIER - DAY*_\n\n{rain(3)}_BO_\nHi.\n"
+
+  with_script(script, () => {
+    expect run_command("script") == CommandResult {
+      stdout: """
+        DAY 1: CAR, BAR, PIER
+          1   INT. CAR - DAY    1/8  AL
+          7A  INT. BAR - NIGHT  1/4  AL, GUARD_2
+          3   EXT. PIER - DAY   1/4  BO
+          Cast: AL, BO, GUARD_2
+          Pages: 5/8
+
+        3 scenes in 1 day
+        Daily target: 5
+        Script pages: 5/8
+
+        """,
+    }
   })
 }
 
