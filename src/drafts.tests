@@ -1,6 +1,29 @@
 // Scripts for tests to draw. Each part says how it's typed, and how the rules in NOTES.md measure
 // it.
 
+table Emphasis | opens: Str | closes: Str {
+  italic       | "*"        | "*"
+  bold         | "**"       | "**"
+  bold_italic  | "***"      | "***"
+  underlined   | "_"        | "_"
+  line_outside | "_**"      | "**_"
+  line_inside  | "*_"       | "_*"
+}
+
+fn Emphasis.around(self, text: Str) -> Text { "{@opens}{text}{@closes}" }
+
+// How a script sets off its headings and its cues.
+pub type Style = plain | whole_line(Emphasis) | after_lead(Emphasis)
+
+// The lead is what's typed before a place or a name, such as INT. or @.
+fn Style.typed(self, lead: Str, rest: Str) -> Text {
+  match self {
+    :plain => "{lead}{rest}"
+    :whole_line(emphasis) => emphasis.around("{lead}{rest}")
+    :after_lead(emphasis) => "{lead}{emphasis.around(rest)}"
+  }
+}
+
 table Side     | typed: Str {
   inside       | "INT"
   outside      | "ext"
@@ -56,6 +79,12 @@ table Cue    | typed: Str                    | speaker: Str {
   forced     | "@McCoy"                      | "MCCOY"
   accented   | "ZOË"                         | "ZOË"
   combining  | "ZOE\u{308}"                  | "ZOË"
+  numbered   | "GUARD_2"                     | "GUARD_2"
+  starred    | "ZOE\u{308}*2"                | "ZOË*2"
+}
+
+fn Cue.styled(self, style: Style) -> Text {
+  style.typed(if @typed.starts_with("@") { "@" } else { "" }, @typed.trim_prefix("@"))
 }
 
 // Text that would count for something if it weren't hidden.
@@ -112,7 +141,9 @@ fn cut_of_lines(scraps: Scraps) -> Text { "/*\n{inside_cut(scraps)}\n*/" }
 // Other paragraphs, which have no speaker.
 table Other      | typed: Str                 | height: Int {
   transition     | "CUT TO:"                  | 1
+  bold_cut       | "**CUT TO:**\nblack."      | 2
   shout          | "BANG!"                    | 1
+  stars          | "* * *\nLater."            | 2
   forced_action  | "!THE DOOR\nopens on IDA." | 2
   ellipsis       | "...and then"              | 1
   interior       | "Interior lights flicker.\nest. 1900, says the sign." | 2
@@ -209,13 +240,14 @@ fn parts(first: Lines, more: MoreLines) -> List<Lines> { [first] + more.map(part
 
 fn typed_lines(lines: [Line]) -> Text { lines.map(line => line.typed()).join("\n") }
 
-fn Paragraph.typed(self) -> Text {
+fn Paragraph.typed(self, style: Style) -> Text {
   match self {
     :action(lines) => typed_lines(lines)
     :introduction(first, lines) => "{first.typed()}\n{typed_lines(lines)}"
     :speech(_, cue, hidden, lines, more) => {
       between = if hidden is some(it) { "\n{it.typed()}\n" } else { "\n" }
-      "{cue.typed}{between}{parts(lines, more).map(part => typed_lines(part)).join("\n  \n")}"
+      speech = parts(lines, more).map(part => typed_lines(part)).join("\n  \n")
+      "{cue.styled(style)}{between}{speech}"
     }
     :hidden(hidden) => hidden.typed()
     :other(other) => other.typed
@@ -269,7 +301,7 @@ pub type Draft {
   is_from_windows: Bool,
 }
 
-fn add_paragraphs(edit text: Text, paragraphs: [Paragraph]) {
+fn add_paragraphs(edit text: Text, paragraphs: [Paragraph], style: Style) {
   for index, paragraph in paragraphs {
     // With no blank line below it, a shout would be a cue, and the title page would go on.
     can_run_on = index == 0 or paragraphs[index - 1] is :other(:shout)
@@ -279,18 +311,19 @@ fn add_paragraphs(edit text: Text, paragraphs: [Paragraph]) {
       Divider.blank_line
     }
 
-    text.add("{divider.typed()}{paragraph.typed()}")
+    text.add("{divider.typed()}{paragraph.typed(style)}")
   }
 }
 
-pub fn Draft.typed(self) -> Text {
+pub fn Draft.typed(self, style: Style = :plain) -> Text {
   var text = if @title is some(page) { page.typed() } else { "" }
-  add_paragraphs(edit text, @opening)
+  add_paragraphs(edit text, @opening, style)
   for index, scene in @scenes {
     number = if scene.has_number { " #{90 - index}A#" } else { "" }
     hidden = if scene.hidden is some(it) { it.typed() } else { "" }
-    text.add("{scene.divider.typed()}{scene.setting.typed()}{scene.place.typed}{number} {hidden}")
-    add_paragraphs(edit text, scene.body)
+    heading = style.typed(scene.setting.typed(), scene.place.typed)
+    text.add("{scene.divider.typed()}{heading}{number} {hidden}")
+    add_paragraphs(edit text, scene.body, style)
   }
 
   text = text.trim_start()

@@ -1,5 +1,5 @@
 // These tests call the real Python.
-import ./drafts { Draft, Measured }
+import ./drafts { Draft, Measured, Style }
 
 fn scenes_of(text: Str) -> List<Scene> { Script.parse(text).scenes() }
 fn lines_of(text: Str) -> List<Int> { scenes_of(text).map(scene => Int(scene.lines)) }
@@ -284,6 +284,10 @@ test "a script that mixes dialogue, wrapping, notes and cuts is measured by the 
 
   expect script.page_total() == PageTotal { lines: sizes.sum(), lines_per_page: 55 }
   expect scenes.map(scene => scene.eighths) == shared_out(sizes)
+}
+
+test "emphasis on the headings and the cues changes nothing" (draft: Draft, style: Style) {
+  expect scenes_of(draft.typed(style)) == scenes_of(draft.typed())
 }
 
 table Invisible | typed: Str {
