@@ -8,8 +8,8 @@
 - **What about a scene that's longer than the daily target?** It can't be on two days, so it gets a day of its own, marked as over the target.
 - **How many locations may one day have?** The spec gives no limit, so small locations share a day for as long as they fit under the target.
 - **What if hidden text is typed by accident?** A `/*` outside a note starts a cut, which runs to the next `*/`, taking any scenes between them. A line that starts with # or = and then a space is a section or a synopsis, even in dialogue. Neither gives a warning.
-- **Should doubtful headings get a warning?** A paragraph that starts ".45 caliber" becomes a scene, as Fountain says. So does "EXT. 204!" in dialogue, or "Est. 1900" on a title page if it isn't indented. But INT. McCOY'S isn't a scene if there's text right above it, and nor is a heading in bold.
-- **Should doubtful speakers get one?** As Fountain says, FADE OUT. with THE END right below it is a speech, and McCOY isn't a speaker without an @. MARA & TOM, MARA V.O. and `**MARA**` are each listed as another person.
+- **Should doubtful headings get a warning?** A paragraph that starts ".45 caliber" becomes a scene, as Fountain says. So does "EXT. 204!" in dialogue, or "Est. 1900" on a title page if it isn't indented. But INT. McCOY'S isn't a scene if there's text right above it.
+- **Should doubtful speakers get one?** As Fountain says, FADE OUT. with THE END right below it is a speech, and McCOY isn't a speaker without an @. MARA & TOM and MARA V.O. are each listed as another person.
 - **Which other headings are one location?** INT. CAR. DAY, INT. CAR, DAY and INT. CAR-DAY keep their DAY, since a place's name can have those marks too. So each is scheduled apart from the same car at night.
 - **Should an omitted scene be scheduled?** A heading such as `.OMITTED #12#` gets an eighth and a strip, like any other.
 
@@ -22,6 +22,7 @@
 6. No day is over my target, unless it's one scene that's longer than the target by itself.
 7. A day's cast is everyone who speaks in its scenes, and nobody else.
 8. A location that fits in one day is never split.
+9. Bold, italics or underlining on a heading or a speaker's name never changes my board.
 
 ## Other rules
 - A page has 55 lines. Action wraps at 61 characters, dialogue at 35 and parentheticals at 25, with one blank line between paragraphs. Dual dialogue counts as one speech after the other. An accented letter is one character.
@@ -30,6 +31,7 @@
 - A cut of several lines, a section, a synopsis or a page break will do for the blank line above a heading or a speech.
 - There's a title page if the script starts with Title:, Credit:, Author:, Authors:, Source:, Draft date: or Contact:, leaving aside notes and cuts. It ends at a blank line, or at one that begins as a heading does and isn't indented under its key.
 - A scene starts at a line that begins with INT, EXT, EST, INT/EXT or I/E, or with one full stop. The line has to start a paragraph or be in capitals. Anything above the first heading is part of the first scene, including whoever speaks there.
+- A heading or a speaker's line is read and printed without each `*` and `_`, unless it's between two letters or digits, as in `GUARD_2`. In action and dialogue, those marks take space like any others.
 - A scene's number is the one in its heading, as in `#12A#`, or else its place in the script. A script is refused if two scenes have the same number, or if it has no scenes.
 - A location is what follows INT or EXT in the heading, up to the next dash with spaces around it. So INT. HOUSE - KITCHEN - DAY and EXT - HOUSE - NIGHT are one location. Locations and speakers are written in capitals, with straight apostrophes.
 - A scene's cast is whoever speaks in it, voice-overs included. Someone who is only in the action isn't listed. A speaker's line starts with @, or is all in capitals apart from what's in parentheses.

@@ -20,6 +20,7 @@ FORCED_HEADING = re.compile(r"\.[^\W_]")
 SCENE_NUMBER = re.compile(r"#([\w.-]+)#$")
 HEADING_DASH = re.compile(r"(?:^| )(?:--?|–|—) ")
 EXTENSION = re.compile(r"\((?:[^()]|\([^()]*\))*\)")  # Such as (V.O.) or (cont'd).
+EMPHASIS = re.compile(r"[*_]")
 OUTLINE = re.compile(r"(?:#+|=+)(?:\s|$)")  # A section, a synopsis or a page break.
 TITLE_KEY = re.compile(r"(?:title|credit|authors?|source|draft date|contact):", re.IGNORECASE)
 
@@ -47,7 +48,8 @@ class ScriptError(ValueError):
 
 class Scene:
     def __init__(self, heading_line, position):
-        heading = unicodedata.normalize("NFC", " ".join(heading_line.lstrip(".").split()))
+        words = _without_emphasis(heading_line).lstrip(".").split()
+        heading = unicodedata.normalize("NFC", " ".join(words))
         numbered = SCENE_NUMBER.search(heading)
         self.number = numbered.group(1) if numbered else str(position)
         self.heading = SCENE_NUMBER.sub("", heading).strip().upper()
@@ -225,7 +227,20 @@ def _goes_on(paragraph, divider, below):
     return bool(is_cue_above) or not _speaker(below)
 
 
+def _without_emphasis(line):
+    """Leaves out each * and _, unless it's between two letters or digits, as in GUARD_2."""
+    def kept(mark):
+        sides = line[mark.start() - 1:mark.start()] + line[mark.end():mark.end() + 1]
+
+        # A combining accent is part of its letter.
+        is_in_word = len(sides) == 2 and all(unicodedata.category(c)[0] in "LMN" for c in sides)
+        return mark[0] if is_in_word else ""
+
+    return EMPHASIS.sub(kept, line).strip() if "*" in line or "_" in line else line
+
+
 def _is_heading(line):
+    line = _without_emphasis(line)
     return bool(SETTING.match(line) or FORCED_HEADING.match(line))
 
 
@@ -243,10 +258,13 @@ def _one_spelling(name):
 
 def _speaker(paragraph):
     """The name of the character who speaks this paragraph, or None if it isn't dialogue."""
-    if len(paragraph) < 2 or paragraph[0].startswith(("!", ">", "~")):
+    if len(paragraph) < 2:
         return None
 
-    cue = paragraph[0]
+    cue = _without_emphasis(paragraph[0])
+    if cue.startswith(("!", ">", "~")):
+        return None
+
     name = " ".join(cue.removeprefix("@").removesuffix("^").partition("(")[0].split())
     is_in_capitals = name.isupper() and EXTENSION.sub("", cue).isupper()
     if cue.startswith("@") or (is_in_capitals and not name.endswith(":")):

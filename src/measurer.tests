@@ -93,6 +93,12 @@ test "action, dialogue and parentheticals wrap at their own widths" {
   expect lines_of("INT. A\n\nMARA\n({"x".repeat(24)})") == [5]
 }
 
+test "emphasis takes space in action and dialogue, but not in a heading" {
+  expect lines_of("INT. A\n\n*{"x".repeat(60)}*") == [4]
+  expect lines_of("INT. A\n\nMARA\n_{"x".repeat(34)}_") == [5]
+  expect lines_of("**INT. {"X".repeat(56)}**") == [1]
+}
+
 test "a note between two words leaves one space" {
   hidden = each("[[a]]", "/* a */", "[[a]][[b]]", "[[a]] /* b */")
   expect lines_of("INT. A\n\n{"x".repeat(30)} {hidden} {"x".repeat(30)}") == [3]
