@@ -121,6 +121,50 @@ test "a heading or a speaker may be in bold, in italics or underlined" with scen
   })
 }
 
+test "each speaker is called, and nobody else" with scenarios {
+  script = "INT. BAR - DAY\n\n{rain(1)}McCOY\nHi.\n\nMARA V.O.\nHi.\n\nMARA & TOM\nHi.\n\n"
+    + "INT. BAR - NIGHT\n\n{rain(1)}MARA (V.O./O.S.), TOM AND IDA\nHi.\n\n"
+    + "DR. MacRAE/SANDY O.S.\nHi.\n"
+
+  with_script(script, () => {
+    expect run_command("script") == CommandResult {
+      stdout: """
+        DAY 1: BAR
+          1  INT. BAR - DAY    1/4  MARA, MCCOY, TOM
+          2  INT. BAR - NIGHT  1/4  DR. MACRAE, IDA, MARA, SANDY, TOM
+          Cast: DR. MACRAE, IDA, MARA, MCCOY, SANDY, TOM
+          Pages: 1/2
+
+        2 scenes in 1 day
+        Daily target: 5
+        Script pages: 1/2
+
+        """,
+    }
+  })
+}
+
+test "one name may hold a comma or an ampersand" with scenarios {
+  script = "INT. BAR - DAY\n\n{rain(1)}@SALT & PEPPER\nHi.\n\nTOM, JR.\nHi.\n\nR&B SINGER\nHi.\n\n"
+    + "Macy waits.\nNobody comes.\n"
+
+  with_script(script, () => {
+    expect run_command("script") == CommandResult {
+      stdout: """
+        DAY 1: BAR
+          1  INT. BAR - DAY  3/8  R&B SINGER, SALT & PEPPER, TOM, JR.
+          Cast: R&B SINGER, SALT & PEPPER, TOM, JR.
+          Pages: 3/8
+
+        1 scene in 1 day
+        Daily target: 5
+        Script pages: 3/8
+
+        """,
+    }
+  })
+}
+
 test "a file that isn't a script is refused" with scenarios {
   with_script("Dear Ann,", () => {
     expect run_command("script")

@@ -65,6 +65,11 @@ test "the cast is whoever speaks" {
   expect scenes[0].cast == ["MARA", "MCCOY"]
 }
 
+test "Mc and Mac count as capitals in a heading that's right below text" {
+  name = each("McCOY'S", "OLD MacRAE'S", "SMITH-McÉWAN'S")
+  expect scenes_of("INT. A\n\nRain.\nINT. {name}") == scenes_of("INT. A\n\nRain.\n\nINT. {name}")
+}
+
 test "action that starts with a name and a parenthesis isn't a speech" {
   action = each(
     "TOM (17) and IDA (70s) watch.\nNobody speaks.",
