@@ -81,10 +81,73 @@ table Cue    | typed: Str                    | speaker: Str {
   combining  | "ZOE\u{308}"                  | "ZOË"
   numbered   | "GUARD_2"                     | "GUARD_2"
   starred    | "ZOE\u{308}*2"                | "ZOË*2"
+  initials   | "O.C."                        | "O.C."
+  comma      | "MARA, V.O."                  | "MARA"
+  junior     | "TOM, JR. (O.S./V.O.)"        | "TOM, JR."
+  duo        | "@Salt & Pepper/Al V.O."      | "SALT & PEPPER/AL"
 }
 
-fn Cue.styled(self, style: Style) -> Text {
-  style.typed(if @typed.starts_with("@") { "@" } else { "" }, @typed.trim_prefix("@"))
+// A name that can share a cue with others.
+table Name  | typed: Str      | speaker: Str {
+  plain     | "MARA"          | "MARA"
+  mc        | "McCOY"         | "MCCOY"
+  mac       | "DR. MacRAE"    | "DR. MACRAE"
+  hyphened  | "LEE-McÉWAN"    | "LEE-MCÉWAN"
+  holds_and | "SANDY AND-OR"  | "SANDY AND-OR"
+  ampersand | "R&B SINGER"    | "R&B SINGER"
+  initials  | "O.C. WEST"     | "O.C. WEST"
+  middle    | "DR. O.C. WEST" | "DR. O.C. WEST"
+}
+
+table Extension | typed: Str {
+  voice_over    | " V.O."
+  off_screen    | " O.S."
+  off_camera    | " O.C."
+  either        | " V.O./O.S."
+  continued     | " V.O. (cont'd)"
+  slashed       | " (V.O./O.S.)"
+  listed        | "(to AL, BO (17) & CY AND DI)"
+}
+
+data Voice { name: Name, extension: Extension? }
+
+fn Voice.typed(self) -> Text { "{@name.typed}{@extension?.typed else ""}" }
+
+table Joiner   | typed: Str {
+  slash        | "/"
+  spaced_slash | " / "
+  ampersand    | " & "
+  word         | " AND "
+  comma_word   | ", AND\t"
+}
+
+// Those who come before a joiner are listed with commas.
+type Voices = List<Voice> where 1 <= it.size <= 2
+type Groups = List<(Voices, Joiner)> where it.size <= 2
+
+// The line above a speech.
+type Speakers = one(Cue) | together(Groups, Voice, is_dual: Bool)
+
+fn Speakers.typed(self, style: Style) -> Text {
+  match self {
+    :one(cue) =>
+      style.typed(if cue.typed.starts_with("@") { "@" } else { "" }, cue.typed.trim_prefix("@"))
+    :together(groups, last, is_dual) => {
+      others = groups.map(((voices, joiner)) => {
+        "{voices.map(voice => voice.typed()).join(", ")}{joiner.typed}"
+      })
+
+      style.typed("", "{others.join("")}{last.typed()}") + if is_dual { " ^" } else { "" }
+    }
+  }
+}
+
+fn Speakers.names(self) -> List<Text> {
+  match self {
+    :one(cue) => ["{cue.speaker}"]
+    :together(groups, last, _) =>
+      (groups.flat_map(group => group.0) + [last]).map(voice => "{voice.name.speaker}")
+  }
 }
 
 // Text that would count for something if it weren't hidden.
@@ -147,6 +210,9 @@ table Other      | typed: Str                 | height: Int {
   forced_action  | "!THE DOOR\nopens on IDA." | 2
   ellipsis       | "...and then"              | 1
   interior       | "Interior lights flicker.\nest. 1900, says the sign." | 2
+  small_mac      | "Macy/MARA\nwait."         | 2
+  only_mac       | "BIG Mac\nsizzles."        | 2
+  small_and      | "MARA and TOM\nwait."      | 2
   section        | "# Act two"                | 0
   tight_section  | "#Act two"                 | 0
   tight_synopsis | "=IDA leaves."             | 0
@@ -232,7 +298,7 @@ type MoreLines = List<Continuation> where it.size <= 2
 type Paragraph =
   | action(ActionLines)
   | introduction(Introduction, Lines)
-  | speech(Divider, Cue, Hidden?, Lines, MoreLines)
+  | speech(Divider, Speakers, Hidden?, Lines, MoreLines)
   | hidden(Hidden)
   | other(Other)
 
@@ -244,10 +310,10 @@ fn Paragraph.typed(self, style: Style) -> Text {
   match self {
     :action(lines) => typed_lines(lines)
     :introduction(first, lines) => "{first.typed()}\n{typed_lines(lines)}"
-    :speech(_, cue, hidden, lines, more) => {
+    :speech(_, speakers, hidden, lines, more) => {
       between = if hidden is some(it) { "\n{it.typed()}\n" } else { "\n" }
       speech = parts(lines, more).map(part => typed_lines(part)).join("\n  \n")
-      "{cue.styled(style)}{between}{speech}"
+      "{speakers.typed(style)}{between}{speech}"
     }
     :hidden(hidden) => hidden.typed()
     :other(other) => other.typed
@@ -341,8 +407,8 @@ pub fn Draft.measured(self) -> List<Measured> {
     // A blank line follows each paragraph that's printed, except for the script's last.
     heights = [1] + paragraphs.map(paragraph => paragraph.height()).filter(height => height > 0)
     blanks = if index == @scenes.size - 1 { heights.size - 1 } else { heights.size }
-    speakers = paragraphs.filter_map(paragraph => {
-      if paragraph is :speech(_, cue, _, _, _) { some("{cue.speaker}") } else { none }
+    speakers = paragraphs.flat_map(paragraph => {
+      if paragraph is :speech(_, cue, _, _, _) { cue.names() } else { List<Text>() }
     })
 
     Measured {
