@@ -8,8 +8,8 @@
 - **What about a scene that's longer than the daily target?** It can't be on two days, so it gets a day of its own, marked as over the target.
 - **How many locations may one day have?** The spec gives no limit, so small locations share a day for as long as they fit under the target.
 - **What if hidden text is typed by accident?** A `/*` outside a note starts a cut, which runs to the next `*/`, taking any scenes between them. A line that starts with # or = and then a space is a section or a synopsis, even in dialogue. Neither gives a warning.
-- **Should doubtful headings get a warning?** A paragraph that starts ".45 caliber" becomes a scene, as Fountain says. So does "EXT. 204!" in dialogue, or "Est. 1900" on a title page if it isn't indented. But INT. McCOY'S isn't a scene if there's text right above it.
-- **Should doubtful speakers get one?** As Fountain says, FADE OUT. with THE END right below it is a speech, and McCOY isn't a speaker without an @. MARA & TOM and MARA V.O. are each listed as another person.
+- **Should doubtful headings get a warning?** A paragraph that starts ".45 caliber" becomes a scene, as Fountain says. So does "EXT. 204!" in dialogue, or "Est. 1900" on a title page if it isn't indented.
+- **Should doubtful speakers get one?** As Fountain says, FADE OUT. with THE END right below it is a speech.
 - **Which other headings are one location?** INT. CAR. DAY, INT. CAR, DAY and INT. CAR-DAY keep their DAY, since a place's name can have those marks too. So each is scheduled apart from the same car at night.
 - **Should an omitted scene be scheduled?** A heading such as `.OMITTED #12#` gets an eighth and a strip, like any other.
 
@@ -35,6 +35,9 @@
 - A scene's number is the one in its heading, as in `#12A#`, or else its place in the script. A script is refused if two scenes have the same number, or if it has no scenes.
 - A location is what follows INT or EXT in the heading, up to the next dash with spaces around it. So INT. HOUSE - KITCHEN - DAY and EXT - HOUSE - NIGHT are one location. Locations and speakers are written in capitals, with straight apostrophes.
 - A scene's cast is whoever speaks in it, voice-overs included. Someone who is only in the action isn't listed. A speaker's line starts with @, or is all in capitals apart from what's in parentheses.
+- A word that begins Mc or Mac and goes on in capitals counts as capitals, in a speaker's line and in a heading. McCOY is listed as MCCOY.
+- V.O., O.S. or O.C. at the end of a name, after a space, is no part of it. Nor is a comma before it, or a second one, as in MARA V.O./O.S.
+- One speech can have several speakers. Each is cast, and it's measured once. Outside parentheses, names are divided by /, or by & or AND between spaces, and in such a line by commas too. A line that starts with @ is never divided.
 - Each scene's eighths are rounded down, to no less than one. The difference from the page total is then settled an eighth at a time, with whichever scene that leaves nearest its true length.
 - A length leaves out a part that's zero, as in "2" and "3/8".
 - A day may reach the target exactly.

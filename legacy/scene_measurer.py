@@ -19,10 +19,18 @@ SETTING = re.compile(r"(?:(?:INT|EXT)\.? ?/ ?(?:INT|EXT)|I/E|INT|EXT|EST)[.\s]",
 FORCED_HEADING = re.compile(r"\.[^\W_]")
 SCENE_NUMBER = re.compile(r"#([\w.-]+)#$")
 HEADING_DASH = re.compile(r"(?:^| )(?:--?|–|—) ")
-EXTENSION = re.compile(r"\((?:[^()]|\([^()]*\))*\)")  # Such as (V.O.) or (cont'd).
 EMPHASIS = re.compile(r"[*_]")
 OUTLINE = re.compile(r"(?:#+|=+)(?:\s|$)")  # A section, a synopsis or a page break.
 TITLE_KEY = re.compile(r"(?:title|credit|authors?|source|draft date|contact):", re.IGNORECASE)
+
+MAC = re.compile(r"\bMa?c(?=[^\W\d_])")  # As in McCOY.
+NAME_JOINER = re.compile(r"/|(?<= )(?:&|AND)(?= )")
+EXTENSION = re.compile(r"\((?:[^()]|\([^()]*\))*\)")  # Such as (V.O.) or (cont'd).
+
+# These extensions need no parentheses. The slash in V.O./O.S. isn't between two names.
+UNSEEN = r"(?:V\.O\.|O\.S\.|O\.C\.)"
+BARE_EXTENSION = re.compile(rf",?(?: {UNSEEN})+$")
+SECOND_EXTENSION = re.compile(rf"(?<= {UNSEEN})(?:/{UNSEEN})+(?! ?(?!AND )\w)")
 
 # Byte-order marks, direction marks and line-break hints. Joiners stay, since they change letters.
 INVISIBLE = re.compile(r"[\ufeff\u200e\u200f\u061c\u202a-\u202e\u2066-\u2069\u200b\u2060\xad]")
@@ -80,8 +88,8 @@ def measure(text):
             starts.append(lines if scenes else 0)
             scenes.append(Scene(paragraph[0], len(scenes) + 1))
             lines += _height(scenes[-1].heading, ACTION_WIDTH)
-        elif speaker := _speaker(paragraph):
-            (scenes[-1].cast if scenes else opening_cast).add(speaker)
+        elif speakers := _speakers(paragraph):
+            (scenes[-1].cast if scenes else opening_cast).update(speakers)
             lines += 1 + sum(_dialogue_height(line) for line in paragraph[1:])
         else:
             lines += sum(_height(line.removeprefix("!"), ACTION_WIDTH) for line in paragraph)
@@ -195,7 +203,7 @@ def _paragraphs(lines):
             continue
 
         # A heading in capitals counts even if the writer left out the blank line above it.
-        is_heading = _is_heading(line) and (not paragraph or line.isupper())
+        is_heading = _is_heading(line) and (not paragraph or _is_in_capitals(line))
         if paragraph and (is_heading or not line):
             yield paragraph
             paragraph = []
@@ -219,12 +227,12 @@ def _goes_on(paragraph, divider, below):
     """Whether a paragraph goes on past a GAP or a PAUSE. A heading or a new speech ends it."""
     if below and _is_heading(below[0]):
         return False
-    if divider == PAUSE and not (below and _speaker(paragraph)):
+    if divider == PAUSE and not (below and _speakers(paragraph)):
         return False
 
     # What's right below a cue is its own dialogue, even if it's shouted.
-    is_cue_above = len(paragraph) == 1 and _speaker(paragraph + below)
-    return bool(is_cue_above) or not _speaker(below)
+    is_cue_above = len(paragraph) == 1 and _speakers(paragraph + below)
+    return bool(is_cue_above) or not _speakers(below)
 
 
 def _without_emphasis(line):
@@ -256,20 +264,38 @@ def _one_spelling(name):
     return unicodedata.normalize("NFC", name).upper().replace("’", "'")
 
 
-def _speaker(paragraph):
-    """The name of the character who speaks this paragraph, or None if it isn't dialogue."""
-    if len(paragraph) < 2:
-        return None
+def _is_in_capitals(text):
+    return MAC.sub("M", text).isupper()
 
-    cue = _without_emphasis(paragraph[0])
-    if cue.startswith(("!", ">", "~")):
-        return None
 
-    name = " ".join(cue.removeprefix("@").removesuffix("^").partition("(")[0].split())
-    is_in_capitals = name.isupper() and EXTENSION.sub("", cue).isupper()
-    if cue.startswith("@") or (is_in_capitals and not name.endswith(":")):
-        return _one_spelling(name)
-    return None
+def _speakers(paragraph):
+    """The characters who speak this paragraph. There are none if it isn't dialogue."""
+    return _names_in_cue(paragraph[0]) if len(paragraph) >= 2 else []
+
+
+def _names_in_cue(line):
+    """The names on a speaker's line. There are none if it can't be one."""
+    cue = " ".join(_without_emphasis(line).removesuffix("^").split())
+    first = cue.removeprefix("@").partition("(")[0].strip()
+    if cue.startswith("@"):
+        names = [SECOND_EXTENSION.sub("", _one_spelling(first))]
+    elif cue.startswith(("!", ">", "~")) or first.endswith(":"):
+        names = []
+    elif _is_in_capitals(first) and _is_in_capitals(EXTENSION.sub("", cue)):
+        names = _divided(_one_spelling(cue))
+    else:
+        names = []
+    return [BARE_EXTENSION.sub("", name) for name in names if name]
+
+
+def _divided(cue):
+    """Splits MARA (V.O.), TOM AND IDA into its names, each of which ends at a parenthesis."""
+    # A parenthesis that's never closed holds the rest of the line.
+    outside = SECOND_EXTENSION.sub("", EXTENSION.sub(HIDDEN, cue).partition("(")[0])
+    parts = NAME_JOINER.split(outside)
+    if len(parts) > 1:
+        parts = ",".join(parts).split(",")
+    return [part.lstrip(HIDDEN + " ").partition(HIDDEN)[0].rstrip() for part in parts]
 
 
 def _dialogue_height(line):

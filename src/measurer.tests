@@ -65,6 +65,10 @@ test "the cast is whoever speaks" {
   expect scenes[0].cast == ["MARA", "MCCOY"]
 }
 
+test "a parenthesis that's never closed holds no more speakers" {
+  expect scenes_of("INT. A\n\nAL & BO (V.O./ON PHONE\nHi.")[0].cast == ["AL", "BO"]
+}
+
 test "Mc and Mac count as capitals in a heading that's right below text" {
   name = each("McCOY'S", "OLD MacRAE'S", "SMITH-McÉWAN'S")
   expect scenes_of("INT. A\n\nRain.\nINT. {name}") == scenes_of("INT. A\n\nRain.\n\nINT. {name}")
