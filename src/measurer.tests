@@ -165,6 +165,29 @@ test "a /* in a note doesn't start a cut" {
     == scenes_of("INT. A\n\nINT. B\n\nAL\nHello.")
 }
 
+test "emphasis beside a slash doesn't start or end a cut" {
+  expect scenes_of("INT. A\n\n**AL**/**BO**\nHi.\n\nINT./*EXT.* B\n\n*CY*/*DI*/*ED*\nBye.")
+    == scenes_of("INT. A\n\nAL/BO\nHi.\n\nINT./EXT. B\n\nCY/DI/ED\nBye.")
+  expect scenes_of("INT. A\n\n/*\n**AL**/BO\nGone.\n*/") == scenes_of("INT. A")
+}
+
+test "a cut that touches a heading or a name is still a cut" {
+  line = each(
+    "**INT. BAR**/*OLD*/",
+    "INT. /*OLD*/**BAR**",
+    "INT. BA/*OLD*/R",
+    "INT. BAR/**OLD**/",
+    "INT. BAR /***OLD**\n\n**AL***/",
+  )
+  expect scenes_of("{line}\n\n**AL**/*BO*/ (V.O.)\nHi.") == scenes_of("INT. BAR\n\nAL\nHi.")
+}
+
+test "a stray /* in action or dialogue starts a cut, even if it's meant as emphasis" {
+  above = each("", "AL\n")
+  expect scenes_of("INT. A\n\n{above}Say *yes*/*no*.\n\nINT. B /* old */")
+    == scenes_of("INT. A\n\n{above}Say *yes*")
+}
+
 test "a speech or a heading is found where a cut or a page break took its blank line" {
   hidden = each("\n/*\nBO\nGone.\n*/\n", " /* More.\n\nINT. CUT\n*/\n", "\n===\n", "\n# Act two\n")
   expect scenes_of("INT. A\n\nAL\nHello.{hidden}CY\nBye.{hidden}EXT. McCOY'S")
