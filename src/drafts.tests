@@ -12,8 +12,22 @@ table Emphasis | opens: Str | closes: Str {
 
 fn Emphasis.around(self, text: Str) -> Text { "{@opens}{text}{@closes}" }
 
+fn Emphasis.around_words(self, text: Str) -> Text {
+  var typed = "", was_in_word = false
+  for c in text.chars {
+    is_in_word = not " \t./,&@()^-—'’".char_list().has(c)
+    if is_in_word and not was_in_word { typed.add(@opens) }
+    if was_in_word and not is_in_word { typed.add(@closes) }
+    typed.push_char(c)
+    was_in_word = is_in_word
+  }
+
+  if was_in_word { typed.add(@closes) }
+  typed
+}
+
 // How a script sets off its headings and its cues.
-pub type Style = plain | whole_line(Emphasis) | after_lead(Emphasis)
+pub type Style = plain | whole_line(Emphasis) | after_lead(Emphasis) | each_word(Emphasis)
 
 // The lead is what's typed before a place or a name, such as INT. or @.
 fn Style.typed(self, lead: Str, rest: Str) -> Text {
@@ -21,6 +35,7 @@ fn Style.typed(self, lead: Str, rest: Str) -> Text {
     :plain => "{lead}{rest}"
     :whole_line(emphasis) => emphasis.around("{lead}{rest}")
     :after_lead(emphasis) => "{lead}{emphasis.around(rest)}"
+    :each_word(emphasis) => emphasis.around_words("{lead}{rest}")
   }
 }
 
