@@ -1,6 +1,7 @@
 # Notes
 
 ## Open questions about the spec
+- **Is `MARA/*TOM*/IDA` three speakers, or two names around a cut?** Emphasis must never change the board, but a `/*` starts a cut. This one is written exactly as a cut is, so it's a cut. So is a `/*` with a space before it, as in `MARA /*TOM*`.
 - **Is half a page "1/2" or "4/8"?** Crews often write 4/8, but the spec says "reduced", so it's printed as 1/2. Both are read.
 - **Where does the page total come from?** A text file has no pages, so it's the measurer's own: the lines of the laid-out script over the lines on a page. Eight times that, rounded up, is what the counts must add up to.
 - **Which scenes are "involved" in a wrong sum?** If the sum is too high, those counted longer than their lines run, and if it's too low, those counted shorter. If there are none of those, it's every scene.
@@ -22,7 +23,7 @@
 6. No day is over my target, unless it's one scene that's longer than the target by itself.
 7. A day's cast is everyone who speaks in its scenes, and nobody else.
 8. A location that fits in one day is never split.
-9. Bold, italics or underlining on a heading or a speaker's name never changes my board.
+9. Bold, italics or underlining on a heading or a speaker's name never changes my board, unless it's written as a cut is (see the question above).
 
 ## Other rules
 - A page has 55 lines. Action wraps at 61 characters, dialogue at 35 and parentheticals at 25, with one blank line between paragraphs. Dual dialogue counts as one speech after the other. An accented letter is one character.
@@ -32,6 +33,7 @@
 - There's a title page if the script starts with Title:, Credit:, Author:, Authors:, Source:, Draft date: or Contact:, leaving aside notes and cuts. It ends at a blank line, or at one that begins as a heading does and isn't indented under its key.
 - A scene starts at a line that begins with INT, EXT, EST, INT/EXT or I/E, or with one full stop. The line has to start a paragraph or be in capitals. Anything above the first heading is part of the first scene, including whoever speaks there.
 - A heading or a speaker's line is read and printed without each `*` and `_`, unless it's between two letters or digits, as in `GUARD_2`. In action and dialogue, those marks take space like any others.
+- In a heading or a speaker's line, emphasis on words that a slash joins, as in `**MARA**/**TOM**`, neither starts nor ends a cut.
 - A scene's number is the one in its heading, as in `#12A#`, or else its place in the script. A script is refused if two scenes have the same number, or if it has no scenes.
 - A location is what follows INT or EXT in the heading, up to the next dash with spaces around it. So INT. HOUSE - KITCHEN - DAY and EXT - HOUSE - NIGHT are one location. Locations and speakers are written in capitals, with straight apostrophes.
 - A scene's cast is whoever speaks in it, voice-overs included. Someone who is only in the action isn't listed. A speaker's line starts with @, or is all in capitals apart from what's in parentheses.

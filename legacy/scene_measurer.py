@@ -38,6 +38,13 @@ INVISIBLE = re.compile(r"[\ufeff\u200e\u200f\u061c\u202a-\u202e\u2066-\u2069\u20
 NOTE = re.compile(r"\[\[(?:(?!\n\n|\[\[).)*?\]\]", re.DOTALL)  # It ends within its paragraph.
 NOTE_OR_CUT = re.compile(rf"(?P<note>{NOTE.pattern})|/\*.*?\*/", re.DOTALL)
 
+CUT_OR_STARRED = re.compile(r"""
+    (?P<cut> (?<!\*) /\* [^*]* \*/ (?!\*) )      # A/*B*/C is a cut, but *A*/*B*/*C* isn't.
+    | (?<![^\W_]|\*) (?<!\s/) (?<!^/)            # Any slash before it joins it to a word.
+      (?P<stars>\*+) [^\s*/] (?:[^*]*[^\s*/])? (?P=stars)
+      (?![^\W_]|\*) (?!/(?![\w*]))               # So does any slash after it.
+""", re.VERBOSE)
+
 # Hidden text is first replaced by one of these masks. No line of a script can hold a form feed.
 HIDDEN = "\0"
 HIDDEN_LINES = "\f"  # A cut that runs over several lines.
@@ -159,7 +166,7 @@ def _indent(line):
 
 def _without_hidden(lines):
     """The lines, without their notes and cut passages."""
-    for line in _mask_hidden("\n".join(lines)).split("\n"):
+    for line in _mask_hidden("\n".join(map(_without_false_cuts, lines))).split("\n"):
         if HIDDEN not in line and HIDDEN_LINES not in line:
             yield line
             continue
@@ -174,6 +181,16 @@ def _without_hidden(lines):
 
         if ends.endswith(HIDDEN_LINES):
             yield GAP
+
+
+def _without_false_cuts(line):
+    """In a heading or a cue such as *MARA*/*TOM*, underlines in place of stars that would cut."""
+    if "/*" not in line and "*/" not in line:
+        return line
+
+    underlined = CUT_OR_STARRED.sub(lambda match: match["cut"] or match[0].replace("*", "_"), line)
+    shown = MASK.sub("", _mask_hidden(underlined)).strip()
+    return underlined if _is_heading(shown) or _names_in_cue(shown) else line
 
 
 def _mask_hidden(text):
