@@ -165,6 +165,35 @@ test "one name may hold a comma or an ampersand" with scenarios {
   })
 }
 
+test "a location is shot together, however its time of day is set off" with scenarios {
+  script = "INT. CAR. DAY\n\n{rain(3)}EXT. ALL-NIGHT DINER - DAY\n\n{rain(3)}"
+    + "INT. CAR, NIGHT\n\n{rain(2)}INT. ST. MARY'S. EVENING.\n\n{rain(3)}"
+    + "INT. CAR--DAY\n\n{rain(2)}EXT. ST. MARY'S - DAY\n\n{rain(2)}"
+
+  with_script(script, () => {
+    expect run_command("script --target 3/8") == CommandResult {
+      stdout: """
+        DAY 1: CAR
+          1  INT. CAR. DAY               1/8
+          3  INT. CAR, NIGHT             1/8
+          5  INT. CAR--DAY               1/8
+          Pages: 3/8
+
+        DAY 2: ALL-NIGHT DINER, ST. MARY'S
+          2  EXT. ALL-NIGHT DINER - DAY  1/8
+          4  INT. ST. MARY'S. EVENING.   1/8
+          6  EXT. ST. MARY'S - DAY       1/8
+          Pages: 3/8
+
+        6 scenes in 2 days
+        Daily target: 3/8
+        Script pages: 3/4
+
+        """,
+    }
+  })
+}
+
 test "a file that isn't a script is refused" with scenarios {
   with_script("Dear Ann,", () => {
     expect run_command("script")
