@@ -82,6 +82,30 @@ table Place | typed: Str              | location: Str {
   straight  | "AL'S BAR"              | "AL'S BAR"
   curly     | "Al’s bar"              | "AL'S BAR"
   drive_in  | "DRIVE-IN  LOT -- DUSK" | "DRIVE-IN LOT"
+  diner     | "ALL-NIGHT DINER"       | "ALL-NIGHT DINER"
+  church    | "St. Mary's"            | "ST. MARY'S"
+  town      | "PARIS, DAYTON"         | "PARIS, DAYTON"
+  parade    | "PARADE, MAY DAY"       | "PARADE, MAY DAY"
+}
+
+type TimeWord = day | night | dawn | dusk | morning | afternoon | evening | continuous | later
+
+table TimeMark | typed: Str {
+  stop         | "."
+  comma        | ","
+  hyphen       | "-"
+  two_hyphens  | "--"
+  en_dash      | "–"
+  em_dash      | "—"
+}
+
+// The time of day at the end of a heading.
+data Time { space_before: Bool, mark: TimeMark, space_after: Bool, word: TimeWord, has_stop: Bool }
+
+fn Time.typed(self) -> Text {
+  before = if @space_before { " " } else { "" }
+  after = if @space_after { " " } else { "" }
+  "{before}{@mark.typed}{after}{@word.name}{if @has_stop { "." } else { "" }}"
 }
 
 table Cue    | typed: Str                    | speaker: Str {
@@ -352,6 +376,7 @@ data DraftScene {
   divider: Divider,
   setting: Setting,
   place: Place,
+  time: Time?,
   has_number: Bool,
   hidden: Hidden?,
   body: Paragraphs,
@@ -402,7 +427,8 @@ pub fn Draft.typed(self, style: Style = :plain) -> Text {
   for index, scene in @scenes {
     number = if scene.has_number { " #{90 - index}A#" } else { "" }
     hidden = if scene.hidden is some(it) { it.typed() } else { "" }
-    heading = style.typed(scene.setting.typed(), scene.place.typed)
+    time = if scene.time is some(it) { it.typed() } else { "" }
+    heading = style.typed(scene.setting.typed(), "{scene.place.typed}{time}")
     text.add("{scene.divider.typed()}{heading}{number} {hidden}")
     add_paragraphs(edit text, scene.body, style)
   }

@@ -36,6 +36,19 @@ test "a place is one location, however its heading is punctuated" {
     == ["AL'S CAR", "AL'S CAR"]
 }
 
+test "a time of day is kept if it's all of the location, or isn't the heading's last word" {
+  (heading, location) = each(
+    ("EXT. DAY", "DAY"),
+    ("EXT. DAY.", "DAY."),
+    ("EXT - NIGHT", "NIGHT"),
+    ("EXT. -NIGHT", "-NIGHT"),
+    (".LATER", "LATER"),
+    ("EXT. ALL-NIGHT - DAY", "ALL-NIGHT"),
+    ("INT. CAR, DAY, LATER", "CAR, DAY"),
+  )
+  expect scenes_of(heading)[0].location == location
+}
+
 test "a curly apostrophe doesn't make two people of one" {
   expect scenes_of("INT. A\n\nO'NEIL\nYes.\n\nO’NEIL\nNo.")[0].cast == ["O'NEIL"]
 }
