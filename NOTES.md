@@ -11,7 +11,6 @@
 - **What if hidden text is typed by accident?** A `/*` outside a note starts a cut, which runs to the next `*/`, taking any scenes between them. A line that starts with # or = and then a space is a section or a synopsis, even in dialogue. Neither gives a warning.
 - **Should doubtful headings get a warning?** A paragraph that starts ".45 caliber" becomes a scene, as Fountain says. So does "EXT. 204!" in dialogue, or "Est. 1900" on a title page if it isn't indented.
 - **Should doubtful speakers get one?** As Fountain says, FADE OUT. with THE END right below it is a speech.
-- **Which other headings are one location?** INT. CAR. DAY, INT. CAR, DAY and INT. CAR-DAY keep their DAY, since a place's name can have those marks too. So each is scheduled apart from the same car at night.
 - **Should an omitted scene be scheduled?** A heading such as `.OMITTED #12#` gets an eighth and a strip, like any other.
 
 ## Rules that must always hold
@@ -36,6 +35,7 @@
 - In a heading or a speaker's line, emphasis on words that a slash joins, as in `**MARA**/**TOM**`, neither starts nor ends a cut.
 - A scene's number is the one in its heading, as in `#12A#`, or else its place in the script. A script is refused if two scenes have the same number, or if it has no scenes.
 - A location is what follows INT or EXT in the heading, up to the next dash with spaces around it. So INT. HOUSE - KITCHEN - DAY and EXT - HOUSE - NIGHT are one location. Locations and speakers are written in capitals, with straight apostrophes.
+- A heading's last word is no part of its location if it's DAY, NIGHT, DAWN, DUSK, MORNING, AFTERNOON, EVENING, CONTINUOUS or LATER, and it follows a full stop, a comma or a dash, with or without spaces. That mark goes with it, and so does a full stop after it, unless no location would be left. Strips show the whole heading.
 - A scene's cast is whoever speaks in it, voice-overs included. Someone who is only in the action isn't listed. A speaker's line starts with @, or is all in capitals apart from what's in parentheses.
 - A word that begins Mc or Mac and goes on in capitals counts as capitals, in a speaker's line and in a heading. McCOY is listed as MCCOY.
 - V.O., O.S. or O.C. at the end of a name, after a space, is no part of it. Nor is a comma before it, or a second one, as in MARA V.O./O.S.

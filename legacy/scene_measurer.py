@@ -19,6 +19,9 @@ SETTING = re.compile(r"(?:(?:INT|EXT)\.? ?/ ?(?:INT|EXT)|I/E|INT|EXT|EST)[.\s]",
 FORCED_HEADING = re.compile(r"\.[^\W_]")
 SCENE_NUMBER = re.compile(r"#([\w.-]+)#$")
 HEADING_DASH = re.compile(r"(?:^| )(?:--?|–|—) ")
+TIME_OF_DAY = re.compile(
+    r" ?(?:[.,–—]|(?<!-)-+) ?(?:DAY|NIGHT|DAWN|DUSK|MORNING|AFTERNOON|EVENING|CONTINUOUS|LATER)\.?$"
+)
 EMPHASIS = re.compile(r"[*_]")
 OUTLINE = re.compile(r"(?:#+|=+)(?:\s|$)")  # A section, a synopsis or a page break.
 TITLE_KEY = re.compile(r"(?:title|credit|authors?|source|draft date|contact):", re.IGNORECASE)
@@ -273,7 +276,10 @@ def _location(heading):
     """The place that the crew travels to: HOUSE, for INT. HOUSE - KITCHEN - DAY."""
     setting = SETTING.match(heading)
     parts = HEADING_DASH.split(heading[setting.end():].lstrip() if setting else heading)
-    return _one_spelling(next(filter(None, parts), ""))
+    place, *rest = list(filter(None, parts)) or [""]
+    if not rest:
+        place = TIME_OF_DAY.sub("", place) or place
+    return _one_spelling(place)
 
 
 def _one_spelling(name):
