@@ -194,6 +194,49 @@ test "a location is shot together, however its time of day is set off" with scen
   })
 }
 
+test "an omitted scene isn't on the board, unless it has text below it" with scenarios {
+  script = "INT. CAR - DAY\n\n{rain(4)}.OMITTED #2#\n\n[[Cut in the blue draft.]]\n\n"
+    + "INT. BAR - NIGHT\n\n{rain(4)}.Omitted\n\n"
+    + ".OMITTED\n\n{rain(1)}AL\nStill here.\n\n.OMITTED\n"
+
+  with_script(script, () => {
+    expect run_command("script") == CommandResult {
+      stdout: """
+        DAY 1: CAR, BAR, OMITTED
+          1  INT. CAR - DAY    1/4
+          3  INT. BAR - NIGHT  1/8
+          5  OMITTED           1/8  AL
+          Cast: AL
+          Pages: 1/2
+
+        3 scenes in 1 day
+        Daily target: 5
+        Script pages: 1/2
+
+        """,
+    }
+  })
+}
+
+test "an omitted scene's number can't be used again" with scenarios {
+  omitted = each(".OMITTED #2#", ".OMITTED")
+  with_script(
+    "INT. CAR - DAY #1#\n\n{rain(3)}{omitted}\n\nINT. BAR - NIGHT #2#\n\n{rain(3)}",
+    () => {
+      expect run_command("script")
+        == stopped(1, "two scenes are numbered 2: OMITTED and INT. BAR - NIGHT")
+    },
+  )
+}
+
+test "a script with only omitted scenes has no scenes" with scenarios {
+  opening = each("", "FADE IN:\n\n")
+  with_script("{opening}.OMITTED #1#\n\n.OMITTED #2#\n", () => {
+    expect run_command("script")
+      == stopped(1, "there's no scene heading, such as INT. KITCHEN - DAY")
+  })
+}
+
 test "a file that isn't a script is refused" with scenarios {
   with_script("Dear Ann,", () => {
     expect run_command("script")
