@@ -372,7 +372,27 @@ fn Paragraph.height(self) -> Int {
 
 type Paragraphs = List<Paragraph> where it.size <= 8
 
+table Omission | typed: Str {
+  capitals     | "OMITTED"
+  capitalized  | "Omitted"
+  small        | "omitted"
+}
+
+// A scene that's left out. All that's below its heading is hidden.
+data Omitted { divider: Divider, word: Omission, has_number: Bool, hidden: Hidden? }
+type OmittedScenes = List<Omitted> where it.size <= 2
+
+// The numbers of these scenes start with `prefix`.
+fn add_omitted(edit text: Text, scenes: OmittedScenes, prefix: Str, style: Style) {
+  for index, scene in scenes {
+    number = if scene.has_number { " #{prefix}.{index}#" } else { "" }
+    text.add("{scene.divider.typed()}{style.typed(".", scene.word.typed)}{number}")
+    if scene.hidden is some(it) { text.add("\n\n{it.typed()}") }
+  }
+}
+
 data DraftScene {
+  omitted_above: OmittedScenes,
   divider: Divider,
   setting: Setting,
   place: Place,
@@ -404,6 +424,7 @@ pub type Draft {
   title: TitlePage?,
   opening: Paragraphs,
   scenes: DraftScenes,
+  omitted_at_end: OmittedScenes,
   is_from_windows: Bool,
 }
 
@@ -425,6 +446,7 @@ pub fn Draft.typed(self, style: Style = :plain) -> Text {
   var text = if @title is some(page) { page.typed() } else { "" }
   add_paragraphs(edit text, @opening, style)
   for index, scene in @scenes {
+    add_omitted(edit text, scene.omitted_above, "{index}", style)
     number = if scene.has_number { " #{90 - index}A#" } else { "" }
     hidden = if scene.hidden is some(it) { it.typed() } else { "" }
     time = if scene.time is some(it) { it.typed() } else { "" }
@@ -433,8 +455,22 @@ pub fn Draft.typed(self, style: Style = :plain) -> Text {
     add_paragraphs(edit text, scene.body, style)
   }
 
+  add_omitted(edit text, @omitted_at_end, "end", style)
   text = text.trim_start()
   if @is_from_windows { "\u{feff}{text.replace("\n", "\r\n")}" } else { text }
+}
+
+pub fn Draft.fully_numbered(take self) -> Draft {
+  var draft = self
+  for edit scene in draft.scenes { scene.has_number = true }
+  draft
+}
+
+pub fn Draft.without_omitted(take self) -> Draft {
+  var draft = self
+  for edit scene in draft.scenes { scene.omitted_above = [] }
+  draft.omitted_at_end = []
+  draft
 }
 
 pub data Measured { number: Text, location: Text, cast: List<Text>, lines: Int }
@@ -452,8 +488,9 @@ pub fn Draft.measured(self) -> List<Measured> {
       if paragraph is :speech(_, cue, _, _, _) { cue.names() } else { List<Text>() }
     })
 
+    position = @scenes[..index + 1].sum(each => each.omitted_above.size + 1)
     Measured {
-      number: if scene.has_number { "{90 - index}A" } else { "{index + 1}" },
+      number: if scene.has_number { "{90 - index}A" } else { "{position}" },
       location: scene.place.location,
       cast: Set.of(speakers).keys().sorted(),
       lines: heights.sum() + blanks,

@@ -341,6 +341,13 @@ test "emphasis on the headings and the cues changes nothing" (draft: Draft, styl
   expect scenes_of(draft.typed(style)) == scenes_of(draft.typed())
 }
 
+test "omitted scenes change nothing in a fully numbered script" (drawn: Draft) {
+  draft = drawn.fully_numbered()
+  script = Script.parse(draft.typed())
+  without = Script.parse(draft.without_omitted().typed())
+  expect script.scenes() == without.scenes() and script.page_total() == without.page_total()
+}
+
 table Invisible | typed: Str {
   byte_order    | "\u{feff}"
   zero_width    | "\u{200b}"
