@@ -11,7 +11,6 @@
 - **What if hidden text is typed by accident?** A `/*` outside a note starts a cut, which runs to the next `*/`, taking any scenes between them. A line that starts with # or = and then a space is a section or a synopsis, even in dialogue. Neither gives a warning.
 - **Should doubtful headings get a warning?** A paragraph that starts ".45 caliber" becomes a scene, as Fountain says. So does "EXT. 204!" in dialogue, or "Est. 1900" on a title page if it isn't indented.
 - **Should doubtful speakers get one?** As Fountain says, FADE OUT. with THE END right below it is a speech.
-- **Should an omitted scene be scheduled?** A heading such as `.OMITTED #12#` gets an eighth and a strip, like any other.
 
 ## Rules that must always hold
 1. I never get a board unless every scene has at least one eighth, and the counts add up exactly to the script's page total, rounded up to the next eighth.
@@ -23,6 +22,7 @@
 7. A day's cast is everyone who speaks in its scenes, and nobody else.
 8. A location that fits in one day is never split.
 9. Bold, italics or underlining on a heading or a speaker's name never changes my board, unless it's written as a cut is (see the question above).
+10. Adding an omitted scene with an unused number never changes a fully numbered script's board.
 
 ## Other rules
 - A page has 55 lines. Action wraps at 61 characters, dialogue at 35 and parentheticals at 25, with one blank line between paragraphs. Dual dialogue counts as one speech after the other. An accented letter is one character.
@@ -30,10 +30,11 @@
 - A line of exactly two spaces keeps a note going, and a speech too unless a heading or another speech is next.
 - A cut of several lines, a section, a synopsis or a page break will do for the blank line above a heading or a speech.
 - There's a title page if the script starts with Title:, Credit:, Author:, Authors:, Source:, Draft date: or Contact:, leaving aside notes and cuts. It ends at a blank line, or at one that begins as a heading does and isn't indented under its key.
-- A scene starts at a line that begins with INT, EXT, EST, INT/EXT or I/E, or with one full stop. The line has to start a paragraph or be in capitals. Anything above the first heading is part of the first scene, including whoever speaks there.
+- A scene starts at a line that begins with INT, EXT, EST, INT/EXT or I/E, or with one full stop. The line has to start a paragraph or be in capitals. Anything above the first scene is part of it, including whoever speaks there.
 - A heading or a speaker's line is read and printed without each `*` and `_`, unless it's between two letters or digits, as in `GUARD_2`. In action and dialogue, those marks take space like any others.
 - In a heading or a speaker's line, emphasis on words that a slash joins, as in `**MARA**/**TOM**`, neither starts nor ends a cut.
 - A scene's number is the one in its heading, as in `#12A#`, or else its place in the script. A script is refused if two scenes have the same number, or if it has no scenes.
+- A heading that's just OMITTED, in any case, with nothing printed below it before the next heading or the end, isn't a scene. It takes no space, and isn't on the board or in its count. It still holds its number and its place, so a second use of that number is refused.
 - A location is what follows INT or EXT in the heading, up to the next dash with spaces around it. So INT. HOUSE - KITCHEN - DAY and EXT - HOUSE - NIGHT are one location. Locations and speakers are written in capitals, with straight apostrophes.
 - A heading's last word is no part of its location if it's DAY, NIGHT, DAWN, DUSK, MORNING, AFTERNOON, EVENING, CONTINUOUS or LATER, and it follows a full stop, a comma or a dash, with or without spaces. That mark goes with it, and so does a full stop after it, unless no location would be left. Strips show the whole heading.
 - A scene's cast is whoever speaks in it, voice-overs included. Someone who is only in the action isn't listed. A speaker's line starts with @, or is all in capitals apart from what's in parentheses.

@@ -86,17 +86,24 @@ class Screenplay:
 def measure(text):
     """Returns the Screenplay in `text`, or raises ScriptError."""
     scenes = []
+    numbered = []  # The scenes, and the omitted ones, which still hold a number and a place.
     starts = []  # The line of the laid-out script on which each scene starts.
     opening_cast = set()  # Those who speak above the first heading.
     lines = 0
-    for paragraph in _paragraphs(_printed_lines(text)):
+    for paragraph, below in itertools.pairwise([*_paragraphs(_printed_lines(text)), None]):
+        is_heading = _is_heading(paragraph[0])
+        if is_heading:
+            numbered.append(Scene(paragraph[0], len(numbered) + 1))
+            if numbered[-1].heading == "OMITTED" and (not below or _is_heading(below[0])):
+                continue
+
         if lines:
             lines += 1  # The blank line between paragraphs.
 
-        if _is_heading(paragraph[0]):
-            # Anything above the first heading, such as FADE IN:, is part of the first scene.
+        if is_heading:
+            # Anything above the first scene, such as FADE IN:, is part of it.
             starts.append(lines if scenes else 0)
-            scenes.append(Scene(paragraph[0], len(scenes) + 1))
+            scenes.append(numbered[-1])
             lines += _height(scenes[-1].heading, ACTION_WIDTH)
         elif speakers := _speakers(paragraph):
             (scenes[-1].cast if scenes else opening_cast).update(speakers)
@@ -106,7 +113,7 @@ def measure(text):
 
     if not scenes:
         raise ScriptError("there's no scene heading, such as INT. KITCHEN - DAY")
-    _check_numbers(scenes)
+    _check_numbers(numbered)
     scenes[0].cast |= opening_cast
 
     for scene, start, end in zip(scenes, starts, starts[1:] + [lines]):
