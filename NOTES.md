@@ -2,15 +2,6 @@
 
 ## Open questions about the spec
 - **Is `MARA/*TOM*/IDA` three speakers, or two names around a cut?** Emphasis must never change the board, but a `/*` starts a cut. This one is written exactly as a cut is, so it's a cut. So is a `/*` with a space before it, as in `MARA /*TOM*`.
-- **Is half a page "1/2" or "4/8"?** Crews often write 4/8, but the spec says "reduced", so it's printed as 1/2. Both are read.
-- **Where does the page total come from?** A text file has no pages, so it's the measurer's own: the lines of the laid-out script over the lines on a page. Eight times that, rounded up, is what the counts must add up to.
-- **Which scenes are "involved" in a wrong sum?** If the sum is too high, those counted longer than their lines run, and if it's too low, those counted shorter. If there are none of those, it's every scene.
-- **Who pays for very short scenes?** Each gets a whole eighth, and the sum has to be exact, so longer scenes give those eighths up. That can go a long way, with no warning: beside 30 one-line montage scenes, a scene of 2 1/4 pages is counted as 3/4, so its day is really over the target. The command could warn or refuse instead.
-- **What about a scene that's longer than the daily target?** It can't be on two days, so it gets a day of its own, marked as over the target.
-- **How many locations may one day have?** The spec gives no limit, so small locations share a day for as long as they fit under the target.
-- **What if hidden text is typed by accident?** A `/*` outside a note starts a cut, which runs to the next `*/`, taking any scenes between them. A line that starts with # or = and then a space is a section or a synopsis, even in dialogue. Neither gives a warning.
-- **Should doubtful headings get a warning?** A paragraph that starts ".45 caliber" becomes a scene, as Fountain says. So does "EXT. 204!" in dialogue, or "Est. 1900" on a title page if it isn't indented.
-- **Should doubtful speakers get one?** As Fountain says, FADE OUT. with THE END right below it is a speech.
 
 ## Rules that must always hold
 1. I never get a board unless every scene has at least one eighth, and the counts add up exactly to the script's page total, rounded up to the next eighth.
@@ -23,10 +14,13 @@
 8. A location that fits in one day is never split.
 9. Bold, italics or underlining on a heading or a speaker's name never changes my board, unless it's written as a cut is (see the question above).
 10. Adding an omitted scene with an unused number never changes a fully numbered script's board.
+11. When the counts are accepted, I'm warned of each scene that's counted as less than it runs, and of no other.
 
 ## Other rules
+- The page total is the measurer's own: the lines of the laid-out script over the lines on a page.
 - A page has 55 lines. Action wraps at 61 characters, dialogue at 35 and parentheticals at 25, with one blank line between paragraphs. Dual dialogue counts as one speech after the other. An accented letter is one character.
 - The title page, notes, cut passages, sections, synopses and forced page breaks take no space. A note or a cut that's never closed counts as ordinary text. So does a line such as "#1 fan" or "=)", unless it starts a paragraph.
+- A `/*` outside a note starts a cut, which runs to the next `*/`, taking any scenes between them. A line that starts with # or = and then a space is a section or a synopsis, even in dialogue. Neither gives a warning.
 - A line of exactly two spaces keeps a note going, and a speech too unless a heading or another speech is next.
 - A cut of several lines, a section, a synopsis or a page break will do for the blank line above a heading or a speech.
 - There's a title page if the script starts with Title:, Credit:, Author:, Authors:, Source:, Draft date: or Contact:, leaving aside notes and cuts. It ends at a blank line, or at one that begins as a heading does and isn't indented under its key.
@@ -41,8 +35,12 @@
 - A word that begins Mc or Mac and goes on in capitals counts as capitals, in a speaker's line and in a heading. McCOY is listed as MCCOY.
 - V.O., O.S. or O.C. at the end of a name, after a space, is no part of it. Nor is a comma before it, or a second one, as in MARA V.O./O.S.
 - One speech can have several speakers. Each is cast, and it's measured once. Outside parentheses, names are divided by /, or by & or AND between spaces, and in such a line by commas too. A line that starts with @ is never divided.
+- A doubtful heading or speaker gets no warning. A paragraph that starts ".45 caliber" is a scene. So is "EXT. 204!" in dialogue, and "Est. 1900" on a title page if it isn't indented. FADE OUT. with THE END right below it is a speech.
 - Each scene's eighths are rounded down, to no less than one. The difference from the page total is then settled an eighth at a time, with whichever scene that leaves nearest its true length.
-- A length leaves out a part that's zero, as in "2" and "3/8".
-- A day may reach the target exactly.
+- What a scene runs is its own lines in eighths, rounded down. Each scene that's counted as less gets one warning on standard error, in script order. That doesn't change the board or the exit code.
+- If the sum is too high, the scenes involved are those counted longer than their lines, and if it's too low, those counted shorter. If there are none of those, it's every scene.
+- A length leaves out a part that's zero, as in "2" and "3/8". Half a page is printed as 1/2, and 4/8 is read too.
+- A day may reach the target exactly. A scene that's longer than the target gets a day of its own, marked as over the target.
+- Small locations share a day for as long as they fit under the target, however many there are.
 - A day is filled with whatever fits and calls the fewest extra actors, from its own location first. Day and night scenes may share a day.
 - Byte-order marks, direction marks, zero-width spaces and soft hyphens are left out, wherever they are. On the board, a control character from the script is shown as U+FFFD.
