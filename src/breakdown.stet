@@ -31,6 +31,13 @@ pub fn Breakdown.accept(scenes: [Scene], page_total: PageTotal) -> Breakdown {
   Breakdown { scenes, page_total }
 }
 
+// A scene's own lines in eighths, rounded down. Its count is less if it paid for very short scenes.
+pub fn Breakdown.running_length(self, scene: Scene) -> Eighths {
+  claim result == 8 * scene.lines / @page_total.lines_per_page
+
+  rounded_down(scene.lines, @page_total.lines_per_page)
+}
+
 fn refusal(scenes: [Scene], page_total: PageTotal) -> Refusal? {
   // A refusal names at least one scene, and only the script's own.
   claim if result is some(refused) and scenes.size > 0 { refused.scenes.size > 0 }

@@ -6,7 +6,7 @@ import io
 import ./board
 import ./breakdown { Breakdown, Refusal }
 import ./lengths { Eighths }
-import ./measurer { Measurer, Scene, Script }
+import ./measurer { Measurer, PageTotal, Scene, Script }
 
 // Measures a screenplay's scenes in eighths of a page, and prints a strip board of shooting days.
 data Options {
@@ -60,15 +60,61 @@ fn run(options: Options) {
     last board.strip_board returned text and io.printed() == text.bytes
   }
 
+  // Any warnings about the accepted counts go to standard error, once, and nothing else does.
+  claim before warnings(counts) { last Breakdown.accept returned checked and checked == counts }
+  claim after Breakdown.accept(_, _) returned _ { warnings called }
+  claim after warnings(_) returned lines { lines.is_empty() or io.print_error called }
+  claim before io.print_error(message) {
+    last warnings returned lines and not lines.is_empty() and message == lines.join("\n")
+  }
+
+  claim io.print_error.calls.size <= 1
+  claim never uses Stderr except [io.print_error]
+
   text = io.read_text(options.script.path())
   script = Script.parse(text)
   accepted = Breakdown.accept(script.scenes(), script.page_total())
+  warned = warnings(accepted)
+  if not warned.is_empty() { io.print_error(warned.join("\n")) }
   io.write_stdout(board.strip_board(accepted, options.target.length)) catch e {
     fail OutputLost { cause: e }
   }
 }
 
 data OutputLost { cause: io.Error }
+
+// A line for each scene that's counted as less than it runs.
+fn warnings(script: Breakdown) -> List<Text> {
+  claim result == script.scenes
+    .filter(scene => hides_an_eighth(scene, script.page_total))
+    .map(scene => written_warning(scene, script.page_total))
+
+  script.scenes
+    .filter(scene => scene.eighths < script.running_length(scene))
+    .map(scene => warning(scene, script.running_length(scene)))
+}
+
+fn warning(scene: Scene, runs: Eighths) -> Text {
+  "eighths: warning: scene {scene.number}, {scene.heading}, "
+    + "runs {lengths.format(runs)} but is counted as {lengths.format(scene.eighths)}"
+}
+
+// Whether a scene's lines would fill a whole eighth more than it's counted as.
+spec fn hides_an_eighth(scene: Scene, total: PageTotal) -> Bool {
+  (scene.eighths + 1) * total.lines_per_page <= 8 * scene.lines
+}
+
+spec fn written_warning(scene: Scene, total: PageTotal) -> [u8] {
+  "eighths: warning: scene ".bytes
+    + scene.number
+    + ", "
+    + scene.heading
+    + ", "
+    + "runs "
+    + lengths.written(8 * scene.lines / total.lines_per_page)
+    + " but is counted as "
+    + lengths.written(scene.eighths)
+}
 
 fn explanation(refusal: Refusal) -> Text {
   claim every scene in refusal.scenes { names(result, scene) }

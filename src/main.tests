@@ -63,6 +63,45 @@ test "more scenes than eighths stops the command, and the short ones are named" 
   })
 }
 
+// Each of these scenes is too short to fill the eighth that it gets.
+fn montage(scenes: Size) -> Text { "EXT. ROAD - DAY\n\nRain.\n\n".repeat(scenes) }
+
+test "a scene that's counted as less than it runs gets a warning" with scenarios {
+  with_script("INT. HALL - DAY\n\n{rain(27)}{montage(6)}", () => {
+    expect run_command("script") == CommandResult {
+      stdout: """
+        DAY 1: HALL, ROAD
+          1  INT. HALL - DAY  3/4
+          2  EXT. ROAD - DAY  1/8
+          3  EXT. ROAD - DAY  1/8
+          4  EXT. ROAD - DAY  1/8
+          5  EXT. ROAD - DAY  1/8
+          6  EXT. ROAD - DAY  1/8
+          7  EXT. ROAD - DAY  1/8
+          Pages: 1 1/2
+
+        7 scenes in 1 day
+        Daily target: 5
+        Script pages: 1 1/2
+
+        """,
+      stderr: "eighths: warning: scene 1, INT. HALL - DAY, runs 1 but is counted as 3/4\n",
+    }
+  })
+}
+
+test "warnings are in script order, and can't hold an escape code" with scenarios {
+  script = "INT. HALL #90#\n\n{rain(27)}INT. \x1b[31mBAR\n\n{rain(27)}INT. HALL #1#\n\n{rain(27)}"
+  with_script("{script}{montage(9)}", () => {
+    expect run_command("script").stderr == """
+      eighths: warning: scene 90, INT. HALL, runs 1 but is counted as 7/8
+      eighths: warning: scene 2, INT. \\x1b[31MBAR, runs 1 but is counted as 7/8
+      eighths: warning: scene 1, INT. HALL, runs 1 but is counted as 7/8
+
+      """
+  })
+}
+
 // Makes the measurer give this count for the first scene of `one_page`.
 fn miscount(eighths: Int) {
   Measurer.scene.answer_next(Scene {
@@ -287,9 +326,9 @@ test "a drawn script's board has each scene once, under its location and with it
       return
     }
 
-    expect outcome.exit_code == 0 and outcome.stderr == ""
+    expect outcome.exit_code == 0
     blocks = outcome.stdout.split_text("\n\n").list()
-    var numbers = List<Text>(), script_sum = 0
+    var numbers = List<Text>(), warnings = Map<Text, Text>(), script_sum = 0
     for index, block in blocks[..blocks.size - 1] {
       lines = block.lines()
       var locations = Set<Text>(), cast = Set<Text>(), day_sum = 0
@@ -300,7 +339,14 @@ test "a drawn script's board has each scene once, under its location and with it
         numbers.push(scene.number)
         locations.add(scene.location)
         cast.extend(scene.cast)
-        day_sum += lengths.parse(cells[2]) else panic("a strip's third cell is its length")
+        count = lengths.parse(cells[2]) else panic("a strip's third cell is its length")
+        day_sum += count
+
+        runs = Eighths(8 * scene.lines / 55)
+        if count < runs {
+          warnings[scene.number] = "eighths: warning: scene {cells[0]}, {cells[1]}, "
+            + "runs {lengths.format(runs)} but is counted as {cells[2]}\n"
+        }
       }
 
       warning = if day_sum > target { " (one scene, over the target)" } else { "" }
@@ -311,6 +357,7 @@ test "a drawn script's board has each scene once, under its location and with it
     }
 
     expect numbers.sorted() == scenes.map(scene => scene.number).sorted()
+    expect outcome.stderr == scenes.map(scene => "{warnings.get(scene.number) else ""}").join("")
     expect script_sum == page_total
     expect outcome.stdout.ends_with("\nScript pages: {lengths.format(page_total)}\n")
   })

@@ -29,3 +29,15 @@ code=0
 test "$code" -eq 1
 test ! -s out
 grep -q 'scene 2, EXT. PIER' err
+
+# A long scene pays for six short ones. The board doesn't depend on whether its warning is written.
+awk 'BEGIN {
+  print "INT. HALL - DAY\n"
+  for (line = 0; line < 27; line++) print "Rain.\n"
+  for (scene = 0; scene < 6; scene++) print "EXT. ROAD - DAY\n\nRain.\n"
+}' > montage.fountain
+
+"$PROGRAM" montage.fountain > board 2> err
+echo 'eighths: warning: scene 1, INT. HALL - DAY, runs 1 but is counted as 3/4' | diff - err
+"$PROGRAM" montage.fountain > out 2> /dev/full
+diff board out
