@@ -2,6 +2,7 @@
 
 This module stands alone: it needs only the standard library, and knows nothing of its callers.
 """
+import functools
 import heapq
 import itertools
 import re
@@ -41,6 +42,7 @@ INVISIBLE = re.compile(r"[\ufeff\u200e\u200f\u061c\u202a-\u202e\u2066-\u2069\u20
 NOTE = re.compile(r"\[\[(?:(?!\n\n|\[\[).)*?\]\]", re.DOTALL)  # It ends within its paragraph.
 NOTE_OR_CUT = re.compile(rf"(?P<note>{NOTE.pattern})|/\*.*?\*/", re.DOTALL)
 
+# A cut within a line, or text with the same number of stars on each side.
 CUT_OR_STARRED = re.compile(r"""
     (?P<cut> (?<!\*) /\* [^*]* \*/ (?!\*) )      # A/*B*/C is a cut, but *A*/*B*/*C* isn't.
     | (?<![^\W_]|\*) (?<!\s/) (?<!^/)            # Any slash before it joins it to a word.
@@ -88,7 +90,7 @@ def measure(text):
     scenes = []
     numbered = []  # The scenes, and the omitted ones, which still hold a number and a place.
     starts = []  # The line of the laid-out script on which each scene starts.
-    opening_cast = set()  # Those who speak above the first heading.
+    opening_cast = set()  # Those who speak above the first scene.
     lines = 0
     for paragraph, below in itertools.pairwise([*_paragraphs(_printed_lines(text)), None]):
         is_heading = _is_heading(paragraph[0])
@@ -194,7 +196,7 @@ def _without_hidden(lines):
 
 
 def _without_false_cuts(line):
-    """In a heading or a cue such as *MARA*/*TOM*, underlines in place of stars that would cut."""
+    """Turns a heading or a cue such as *AL*/*BO* into _AL_/_BO_, which holds no /* or */."""
     if "/*" not in line and "*/" not in line:
         return line
 
@@ -300,9 +302,10 @@ def _is_in_capitals(text):
 
 def _speakers(paragraph):
     """The characters who speak this paragraph. There are none if it isn't dialogue."""
-    return _names_in_cue(paragraph[0]) if len(paragraph) >= 2 else []
+    return _names_in_cue(paragraph[0]) if len(paragraph) >= 2 else ()
 
 
+@functools.lru_cache(maxsize=1024)  # A script uses the same few cues over and over.
 def _names_in_cue(line):
     """The names on a speaker's line. There are none if it can't be one."""
     cue = " ".join(_without_emphasis(line).removesuffix("^").split())
@@ -315,7 +318,7 @@ def _names_in_cue(line):
         names = _divided(_one_spelling(cue))
     else:
         names = []
-    return [BARE_EXTENSION.sub("", name) for name in names if name]
+    return tuple(BARE_EXTENSION.sub("", name) for name in names if name)
 
 
 def _divided(cue):
