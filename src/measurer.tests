@@ -96,6 +96,28 @@ test "action that starts with a name and a parenthesis isn't a speech" {
   expect scenes_of("INT. A\n\n{action}") == scenes_of("INT. A\n\n!{action}")
 }
 
+test "a mark at the start of a line overrules a wrong guess" {
+  (text, summary) = each(
+    (".45 caliber", "A: ; 45 CALIBER: "),
+    ("!.45 caliber", "A: "),
+    ("AL\nEXT. 204!", "A: ; 204!: "),
+    ("AL\n!EXT. 204!", "A: AL"),
+    ("THE ROOF\nRain.", "A: THE ROOF"),
+    (".THE ROOF\nRain.", "A: ; THE ROOF: "),
+    ("FADE OUT.\nTHE END", "A: FADE OUT."),
+    ("!FADE OUT.\nTHE END", "A: "),
+    ("DeWITT\nHi.", "A: "),
+    ("@DeWITT\nHi.", "A: DEWITT"),
+    ("AC/DC\nHi.", "A: AC + DC"),
+    ("@AC/DC\nHi.", "A: AC/DC"),
+    ("AL\n# 1 fan", "A: "),
+    ("AL\n!# 1 fan", "A: AL"),
+  )
+
+  scenes = scenes_of("INT. A\n\n{text}")
+  expect scenes.map(scene => "{scene.location}: {scene.cast.join(" + ")}").join("; ") == summary
+}
+
 test "dialogue may start with # or =" {
   line = each("#1 fan, that's me.", "#blessed", "=)")
   expect scenes_of("INT. A\n\nAL\n{line}") == scenes_of("INT. A\n\nAL\nHello.")
