@@ -1,7 +1,7 @@
 # Notes
 
 ## Open questions about the spec
-- **Is `MARA/*TOM*/IDA` three speakers, or two names around a cut?** Emphasis must never change the board, but a `/*` starts a cut. This one is written exactly as a cut is, so it's a cut. So is a `/*` with a space before it, as in `MARA /*TOM*`.
+- **Is `Mon to Fri` a range?** I read "weekdays (Mon to Sun)" as giving their names, and a range as running between two dates. So it's refused, with a message that says what a list holds. Write `Mon, Tue, Wed, Thu, Fri`.
 
 ## Rules that must always hold
 1. I never get a board unless every scene has at least one eighth, and the counts add up exactly to the script's page total, rounded up to the next eighth.
@@ -12,9 +12,12 @@
 6. No day is over my target, unless it's one scene that's longer than the target by itself.
 7. A day's cast is everyone who speaks in its scenes, and nobody else.
 8. A location that fits in one day is never split.
-9. Bold, italics or underlining on a heading or a speaker's name never changes my board, unless it's written as a cut is (see the question above).
+9. Bold, italics or underlining on a heading or a speaker's name never changes my board, unless it's written as a cut is.
 10. Adding an omitted scene with an unused number never changes a fully numbered script's board.
 11. When the counts are accepted, I'm warned of each scene that's counted as less than it runs, and of no other.
+12. No day is on a date that my calendar rules out, for the crew, its cast or its locations, and no date has two days.
+13. A calendar never changes which scenes share a day, and the day out of days agrees with the board above it.
+14. If any order of the days fits my calendar, I get a board, and no order finishes earlier.
 
 ## Other rules
 - The page total is the measurer's own: the lines of the laid-out script over the lines on a page.
@@ -26,7 +29,7 @@
 - There's a title page if the script starts with Title:, Credit:, Author:, Authors:, Source:, Draft date: or Contact:, leaving aside notes and cuts. It ends at a blank line, or at one that begins as a heading does and isn't indented under its key.
 - A scene starts at a line that begins with INT, EXT, EST, INT/EXT or I/E, or with one full stop. The line has to start a paragraph or be in capitals. Anything above the first scene is part of it, including whoever speaks there.
 - A heading or a speaker's line is read and printed without each `*` and `_`, unless it's between two letters or digits, as in `GUARD_2`. In action and dialogue, those marks take space like any others.
-- In a heading or a speaker's line, emphasis on words that a slash joins, as in `**MARA**/**TOM**`, neither starts nor ends a cut.
+- In a heading or a speaker's line, emphasis on words that a slash joins, as in `**MARA**/**TOM**`, neither starts nor ends a cut. But `MARA/*TOM*/IDA` holds a cut, and `MARA /*TOM*` starts one.
 - A scene's number is the one in its heading, as in `#12A#`, or else its place in the script. A script is refused if two scenes have the same number, or if it has no scenes.
 - A heading that's just OMITTED, in any case, with nothing printed below it before the next heading or the end, isn't a scene. It takes no space, and isn't on the board or in its count. It still holds its number and its place, so a second use of that number is refused.
 - A location is what follows INT or EXT in the heading, up to the next dash with spaces around it. So INT. HOUSE - KITCHEN - DAY and EXT - HOUSE - NIGHT are one location. Locations and speakers are written in capitals, with straight apostrophes.
@@ -44,3 +47,11 @@
 - Small locations share a day for as long as they fit under the target, however many there are.
 - A day is filled with whatever fits and calls the fewest extra actors, from its own location first. Day and night scenes may share a day.
 - Byte-order marks, direction marks, zero-width spaces and soft hyphens are left out, wherever they are. On the board, a control character from the script is shown as U+FFFD.
+- The calendar is read after the counts are checked and warned of. So a refused script exits with 1 whatever its calendar holds, and a refused calendar still gets the warnings.
+- A calendar is UTF-8 text, and only its first wrong line is reported. Skipped lines count in the numbering. Extra spaces don't matter, even before a `#`, and the invisible marks that are left out of a script are left out here too. A `#` later in a line isn't a comment.
+- `shoot` takes one range, even for one date, and its 1,000 dates include those that are off. A list can't be empty or have an empty item. A weekday is just its three letters.
+- An `actor` has to be in a cast, and a `location` has to be a location, as the board gives them. An actor and a location that have the same name are kept apart.
+- In a calendar's names, ' ’ ‘ ʼ ` and ´ are all one apostrophe. If that makes a name match several on the board, the line holds for them all.
+- With any `only` lines for a name, a date must be in one of them, even if they're all outside the shoot. `not` and `off` always win.
+- Of the ways to date the days, the board takes one whose last day is earliest. Among those, the undated board's first day gets the earliest date that it can, then its second, and so on.
+- If there's no way, the message names the undated board's first day that can't be dated along with those before it, and each of its scenes.
