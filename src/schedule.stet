@@ -219,3 +219,5 @@ pub fn Day.cast_list(self) -> List<Text> {
 
   @cast.keys().sorted()
 }
+
+pub fn Day.calls(self, name: Str) -> Bool { @cast.has(name) }
