@@ -1,14 +1,22 @@
 // Lays out the strip board.
 import printf
+import time { Date }
 import unicode
 import ./breakdown { Breakdown }
+import ./calendar { Calendar }
+import ./dating { DatedDay }
 import ./lengths { Eighths }
 import ./measurer { Scene }
 import ./schedule { Day }
 
 pub fn strip_board(script: Breakdown, target: Eighths) -> Text {
-  claim result.line_list()
-    == written_board(script, schedule.plan(script, target), target, Columns.fitting(script.scenes))
+  claim result.line_list() == written_board(
+    script,
+    schedule.plan(script, target),
+    [],
+    target,
+    Columns.fitting(script.scenes),
+  )
 
   // No scene goes missing, and nothing in a script can put an escape character on the board.
   claim every scene in script.scenes {
@@ -17,19 +25,40 @@ pub fn strip_board(script: Breakdown, target: Eighths) -> Text {
 
   claim every byte in result.bytes { byte == '\n' or byte >= ' ' and byte != 127 }
 
-  days = schedule.plan(script, target)
+  text_of(board_lines(script, schedule.plan(script, target), [], target))
+}
+
+// The same days in date order, with what the calendar adds below them.
+pub fn dated_board(script: Breakdown, target: Eighths, calendar: Calendar) -> Text {
+  timetable = dating.timetable(schedule.plan(script, target), calendar)
+  days = timetable.map(dated => dated.day)
+  dates = timetable.map(dated => dated.date)
+  text_of(board_lines(script, days, dates, target) + date_summary(dates, calendar))
+}
+
+// `dates` has each day's date, or is empty if there's no calendar.
+fn board_lines(script: Breakdown, days: [Day], dates: [Date], target: Eighths) -> List<Text> {
+  proved require schedule.length_of(days) == script.scenes.sum(scene => scene.eighths)
+  proved require every scene in script.scenes { schedule.times_shot(days, scene) == 1 }
+  claim result == written_board(script, days, dates, target, Columns.fitting(script.scenes))
+  claim every scene in script.scenes {
+    result.has(written_strip(scene, Columns.fitting(script.scenes)))
+  }
+
+  claim every line in result { is_one_line(line) }
+
   columns = Columns.fitting(script.scenes)
 
   var lines = List<Text>()
   for index, day in days {
-    invariant lines == written_days(days[..index], target, columns)
+    invariant lines == written_days(days[..index], dates, target, columns)
     invariant every done in days[..index] {
       every scene in done.scenes { lines.has(written_strip(scene, columns)) }
     }
 
     invariant every line in lines { is_one_line(line) }
 
-    lines.append(day_lines(index + 1, day, target, columns))
+    lines.append(day_lines(index + 1, day, dates.get(index), target, columns))
   }
 
   prove every scene in script.scenes {
@@ -37,7 +66,7 @@ pub fn strip_board(script: Breakdown, target: Eighths) -> Text {
   }
 
   lines.append(summary(script, days, target))
-  text_of(lines)
+  lines
 }
 
 fn text_of(lines: [Text]) -> Text {
@@ -56,15 +85,15 @@ fn text_of(lines: [Text]) -> Text {
   text
 }
 
-fn day_lines(number: Int, day: Day, target: Eighths, columns: Columns) -> List<Text> {
-  claim result == written_day(number, day, target, columns)
+fn day_lines(number: Int, day: Day, date: Date?, target: Eighths, columns: Columns) -> List<Text> {
+  claim result == written_day(number, day, date, target, columns)
   claim every scene in day.scenes { result.has(written_strip(scene, columns)) }
   claim every line in result { is_one_line(line) }
 
-  var lines: List<Text> = [day_heading(number, day)]
+  var lines: List<Text> = [day_heading(number, day, date)]
   for index, scene in day.scenes {
     invariant lines
-      == [written_heading(number, day)]
+      == [written_heading(number, day, date)]
         + day.scenes[..index].map(each => written_strip(each, columns))
 
     lines.push(strip(scene, columns))
@@ -79,11 +108,12 @@ fn day_lines(number: Int, day: Day, target: Eighths, columns: Columns) -> List<T
   lines
 }
 
-fn day_heading(number: Int, day: Day) -> Text {
-  claim result == written_heading(number, day)
+fn day_heading(number: Int, day: Day, date: Date?) -> Text {
+  claim result == written_heading(number, day, date)
   claim is_one_line(result)
 
-  "DAY {number}: {listed(Set.of(day.scenes.map(scene => scene.location)).keys())}"
+  when = if date is some(given) { ", {calendar.weekday(given).label} {given}" } else { "" }
+  "DAY {number}{when}: {listed(Set.of(day.scenes.map(scene => scene.location)).keys())}"
 }
 
 fn day_total(day: Day) -> Text {
@@ -103,6 +133,13 @@ fn summary(script: Breakdown, days: [Day], target: Eighths) -> List<Text> {
     "Daily target: {lengths.format(target)}",
     "Script pages: {lengths.format(days.sum(day => day.total))}",
   ]
+}
+
+fn date_summary(dates: [Date], calendar: Calendar) -> List<Text> {
+  last = dates.last() else return []
+  idle = calendar.shoot()
+    .count(date => date < last and not calendar.is_off(date) and not dates.has(date))
+  ["Last day: {last}", "Idle dates: {idle}"]
 }
 
 // The widths are the same for all the days, so that the columns line up down the board.
@@ -188,30 +225,53 @@ spec fn written_strip(scene: Scene, columns: Columns) -> [u8] {
     + cast
 }
 
-spec fn written_board(script: Breakdown, days: [Day], target: Int, columns: Columns) -> [List<u8>] {
-  written_days(days, target, columns) + written_summary(script, days.size, target)
+spec fn written_board(
+  script: Breakdown,
+  days: [Day],
+  dates: [Date],
+  target: Int,
+  columns: Columns,
+) -> [List<u8>] {
+  written_days(days, dates, target, columns) + written_summary(script, days.size, target)
 }
 
-spec fn written_days(days: [Day], target: Int, columns: Columns) -> [List<u8>] {
+spec fn written_days(days: [Day], dates: [Date], target: Int, columns: Columns) -> [List<u8>] {
   last = days.last() else return []
-  written_days(days[..days.size - 1], target, columns)
-    + written_day(days.size, last, target, columns)
+  written_days(days[..days.size - 1], dates, target, columns)
+    + written_day(days.size, last, dates.get(days.size - 1), target, columns)
 }
 
-spec fn written_day(number: Int, day: Day, target: Int, columns: Columns) -> [List<u8>] {
+spec fn written_day(
+  number: Int,
+  day: Day,
+  date: Date?,
+  target: Int,
+  columns: Columns,
+) -> [List<u8>] {
   total = day.scenes.sum(scene => scene.eighths)
   warning = if total > target { " (one scene, over the target)" } else { "" }
-  [written_heading(number, day)]
+  [written_heading(number, day, date)]
     + day.scenes.map(scene => written_strip(scene, columns))
     + (if day.cast_list().is_empty() { [] } else { ["  Cast: ".bytes + listed(day.cast_list())] })
     + ["  Pages: ".bytes + lengths.written(total) + warning, []]
 }
 
-spec fn written_heading(number: Int, day: Day) -> [u8] {
+spec fn written_heading(number: Int, day: Day, date: Date?) -> [u8] {
+  when = if date is some(given) {
+    ", ".bytes + written_weekday(given) + " " + time.date_text(given)
+  } else {
+    []
+  }
+
   "DAY ".bytes
     + signed_decimal(number)
+    + when
     + ": "
     + listed(Set.of(day.scenes.map(scene => scene.location)).keys())
+}
+
+spec fn written_weekday(date: Date) -> [u8] {
+  "MonTueWedThuFriSatSun".bytes[3 * date.weekday() - 3..3 * date.weekday()]
 }
 
 spec fn written_summary(script: Breakdown, days: Int, target: Int) -> [List<u8>] {

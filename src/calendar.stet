@@ -1,7 +1,15 @@
 // The user's calendar: when the shoot is, and when each actor and location can be had.
 import time { Date }
 
-pub type Weekday = mon | tue | wed | thu | fri | sat | sun
+pub table Weekday | label: Str {
+  mon             | "Mon"
+  tue             | "Tue"
+  wed             | "Wed"
+  thu             | "Thu"
+  fri             | "Fri"
+  sat             | "Sat"
+  sun             | "Sun"
+}
 
 // One item of a list. A single date is a range that ends where it starts.
 pub type Span = range(Date, Date) | weekly(Weekday)

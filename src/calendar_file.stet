@@ -29,8 +29,8 @@ fn Mistake.message(self) -> Text {
   match self {
     :malformed => "expected \"shoot:\", \"off:\", or \"actor NAME:\" or \"location NAME:\" "
       + "and then \"not\" or \"only\""
-    :not_an_item(item) => "expected a date such as 2027-03-01, a range of dates or a weekday "
-      + "such as Mon, but found \"{item}\""
+    :not_an_item(item) => "expected a real date such as 2027-03-01, a range of dates or a "
+      + "weekday such as Mon, but found \"{item}\""
     :not_a_date(word) => "\"{word}\" isn't a real date, written as in 2027-03-01"
     :backward_range(range) => "{range} runs backward"
     :shoot_not_a_range => "the shoot has to be one range, such as 2027-03-01 to 2027-04-30"

@@ -1,10 +1,12 @@
-// eighths SCRIPT [--target PAGES]
+// eighths SCRIPT [--target PAGES] [--calendar FILE]
 //
 // Has the Python measurer count a script's eighths, checks the counts, and prints a strip board.
 import cli
 import io
 import ./board
 import ./breakdown { Breakdown, Refusal }
+import ./calendar_file { BadCalendar }
+import ./dating { Undatable }
 import ./lengths { Eighths }
 import ./measurer { Measurer, PageTotal, Scene, Script }
 
@@ -12,9 +14,12 @@ import ./measurer { Measurer, PageTotal, Scene, Script }
 data Options {
   script: cli.File,  // a screenplay in plain text (Fountain)
   target: Target = Target { length: 5 * lengths.eighths_per_page },  // pages to shoot in a day
+  calendar: cli.File?,  // the shoot's dates, and when actors and locations can be had
 }
 
-Options is cli.Cli { script as "SCRIPT", target as "-t --target PAGES" }
+Options is cli.Cli {
+  script as "SCRIPT", target as "-t --target PAGES", calendar as "-c --calendar FILE"
+}
 
 data Target { length: Eighths }
 
@@ -54,10 +59,33 @@ fn run(options: Options) {
       and (last Breakdown.accept returned checked and checked == accepted)
   }
 
-  claim before io.write_stdout(output) { last board.strip_board returned text and text == output }
+  // If there's a calendar, it's the dated board, for the calendar that was read from its file.
+  claim before calendar_file.parse(text, scenes) {
+    (last io.read_text returned given and given == text)
+      and (last Breakdown.accept returned checked and checked.scenes == scenes)
+  }
+
+  claim before board.dated_board(accepted, target, calendar) {
+    target == options.target.length
+      and (last Breakdown.accept returned checked and checked == accepted)
+      and (last calendar_file.parse returned given and identical(given, calendar))
+  }
+
+  claim before io.write_stdout(output) {
+    if options.calendar is none {
+      last board.strip_board returned text and text == output
+    } else {
+      last board.dated_board returned text and text == output
+    }
+  }
+
   claim never uses Stdout except [io.write_stdout]
   claim if succeeds {
-    last board.strip_board returned text and io.printed() == text.bytes
+    if options.calendar is none {
+      last board.strip_board returned text and io.printed() == text.bytes
+    } else {
+      last board.dated_board returned text and io.printed() == text.bytes
+    }
   }
 
   // Any warnings about the accepted counts go to standard error, once, and nothing else does.
@@ -76,9 +104,15 @@ fn run(options: Options) {
   accepted = Breakdown.accept(script.scenes(), script.page_total())
   warned = warnings(accepted)
   if not warned.is_empty() { io.print_error(warned.join("\n")) }
-  io.write_stdout(board.strip_board(accepted, options.target.length)) catch e {
-    fail OutputLost { cause: e }
+
+  output = if options.calendar is some(file) {
+    calendar = calendar_file.parse(io.read_text(file.path()), accepted.scenes)
+    board.dated_board(accepted, options.target.length, calendar)
+  } else {
+    board.strip_board(accepted, options.target.length)
   }
+
+  io.write_stdout(output) catch e { fail OutputLost { cause: e } }
 }
 
 data OutputLost { cause: io.Error }
@@ -144,6 +178,15 @@ spec fn names(message: [u8], scene: Scene) -> Bool {
   message.contains("\n  scene ".bytes + scene.number + ", " + scene.heading + ": ")
 }
 
+fn no_date_message(undatable: Undatable) -> Text {
+  var text =
+    "no order of the days fits the calendar. Day {undatable.index + 1} of the undated board "
+      + "is the first that can't be dated along with those before it:"
+
+  for scene in undatable.day.scenes { text.add("\n  scene {scene.number}, {scene.heading}") }
+  text
+}
+
 fn stop(exit_code: u8, message: Str) -> u8 {
   io.print_error("eighths: {message}")
   exit_code
@@ -158,8 +201,15 @@ fn main() -> u8 {
   claim after cli.read<Options>(_, _, _, _, _) returned _ { run called }
   claim if run called { (result == 0) == (run returned _) }
 
-  // Accepted counts get a board, and refused ones get their explanation.
-  claim after Breakdown.accept(_, _) returned _ { io.write_stdout called }
+  // Accepted counts get a board, unless a calendar can't be read or no order fits it. Refused ones
+  // get their explanation.
+  claim after Breakdown.accept(_, _) returned _ {
+    io.write_stdout called
+      or io.read_text failed _
+      or calendar_file.parse failed _
+      or board.dated_board failed _
+  }
+
   claim after Breakdown.accept(_, _) failed Refusal(refusal) {
     any io.print_error(message) returned _ { message == "eighths: ".bytes + explanation(refusal) }
   }
@@ -169,6 +219,8 @@ fn main() -> u8 {
     return match failure {
       Refusal(refusal) => stop(1, explanation(refusal))
       measurer.Unmeasurable(e) => stop(1, e.reason)
+      Undatable(e) => stop(1, no_date_message(e))
+      BadCalendar(e) => stop(2, e.message())
       io.Error(e) => stop(2, "{e}")
       OutputLost(e) => stop(3, "the board is incomplete: {e.cause}")
     }

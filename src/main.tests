@@ -362,3 +362,103 @@ test "a drawn script's board has each scene once, under its location and with it
     expect outcome.stdout.ends_with("\nScript pages: {lengths.format(page_total)}\n")
   })
 }
+
+const film =
+  "EXT. PIER - DAY\n\nFog on the water.\n\nMARA\nOne crate short.\n\nTOM\nCount again.\n\n"
+    + "INT. CAFE - DAY\n\nChairs on tables.\n\nIDA\nWe're closed.\n\nTOM\nNot to me.\n\n"
+    + "INT. SCHOOL - DAY\n\nAn empty classroom.\n\nMARA\nWhere is he?\n\nCOLE\nNot here.\n\n"
+    + "EXT. ROAD - DAY\n\nA bicycle in the ditch.\n\nMARA\nTom?\n\nIDA\nOver there.\n"
+
+fn expect_with_calendar(script: Str, calendar: [u8], expected: CommandResult) {
+  with_script(script, () => {
+    scenarios.write_file("dates", calendar)
+    expect run_command("script --target 1/4 --calendar dates") == expected
+    expect run_command("script --target 1/4 -c dates") == expected
+  })
+}
+
+test "a calendar dates the days, and counts the idle dates" with scenarios {
+  tide = "The tide comes in over the flats, and lifts each boat in turn, and sets it down again a "
+    + "little further from where it was left.\n\n"
+
+  script =
+    "EXT. FLATS - DAY\n\n{tide.repeat(5)}EXT. DUNES - DAY\n\nGrass bends.\n\nA gull lands.\n\n"
+      + "EXT. CLIFF - DAY\n\nChalk falls.\n\nThe gull leaves.\n"
+
+  calendar = "shoot: 2028-02-28 to 2028-03-03\nlocation DUNES: not 2028-02-28\n"
+    + "location CLIFF: not Tue\nlocation FLATS: not Mon\n"
+
+  expect_with_calendar(script, calendar, CommandResult {
+    stdout: """
+      DAY 1, Tue 2028-02-29: FLATS
+        1  EXT. FLATS - DAY  3/8
+        Pages: 3/8 (one scene, over the target)
+
+      DAY 2, Wed 2028-03-01: DUNES, CLIFF
+        2  EXT. DUNES - DAY  1/8
+        3  EXT. CLIFF - DAY  1/8
+        Pages: 1/4
+
+      3 scenes in 2 days
+      Daily target: 1/4
+      Script pages: 5/8
+      Last day: 2028-03-01
+      Idle dates: 1
+
+      """,
+  })
+}
+
+test "if no order fits, the first day that can't be dated is named" with scenarios {
+  calendar = "shoot: 2027-03-01 to 2027-03-12\noff: Sat, Sun\n"
+    + "actor IDA: only 2027-03-05 to 2027-03-07\n"
+
+  message = "no order of the days fits the calendar. Day 3 of the undated board is the first that "
+    + "can't be dated along with those before it:\n"
+    + "  scene 3, INT. SCHOOL - DAY\n  scene 4, EXT. ROAD - DAY"
+
+  expect_with_calendar(film, calendar, stopped(1, message))
+}
+
+test "a calendar with a mistake is refused" with scenarios {
+  (calendar, message): (Str, Str) = each(
+    (
+      "shoot: 2027-03-01 to 2027-03-12\n\nactor MARRA: not Mon\n",
+      "line 3 of the calendar: the board has no actor called \"MARRA\"",
+    ),
+    (
+      "shoot: 2027-02-22 to 2027-03-12\noff: Sun, 2027-02-29\n",
+      "line 2 of the calendar: expected a real date such as 2027-03-01, a range of dates or a "
+        + "weekday such as Mon, but found \"2027-02-29\"",
+    ),
+    (
+      "location \x1b[2J: not Mon",
+      "line 1 of the calendar: the board has no location called \"\\x1b[2J\"",
+    ),
+    ("off: Sun\n", "the calendar needs a line such as \"shoot: 2027-03-01 to 2027-04-30\""),
+  )
+
+  expect_with_calendar(film, calendar, stopped(2, message))
+}
+
+test "a calendar that can't be read is refused" with scenarios {
+  with_script(film, () => {
+    expect run_command("script -c dates") == stopped(2, "\"dates\": no such file or folder")
+
+    scenarios.write_file("dates", [0xff, 0xfe])
+    outcome = run_command("script -c dates")
+    expect outcome.exit_code == 2 and outcome.stdout == "" and outcome.stderr.contains("UTF-8")
+  })
+}
+
+test "the counts are checked and warned of, whatever the calendar" with scenarios {
+  calendar =
+    each("shoot: 2027-03-01 to 2027-03-09", "shoot: 2027-03-01 to 2027-03-01\noff: Mon", "?")
+  with_script("INT. HALL - DAY\n\n{rain(27)}{montage(6)}", () => {
+    scenarios.write_file("dates", calendar)
+    expect run_command("script -c dates").stderr.starts_with(run_command("script").stderr)
+
+    scenarios.write_file("script", "INT. A\n\nINT. B\n")
+    expect run_command("script -c dates") == run_command("script")
+  })
+}
