@@ -33,7 +33,11 @@ pub fn dated_board(script: Breakdown, target: Eighths, calendar: Calendar) -> Te
   timetable = dating.timetable(schedule.plan(script, target), calendar)
   days = timetable.map(dated => dated.day)
   dates = timetable.map(dated => dated.date)
-  text_of(board_lines(script, days, dates, target) + date_summary(dates, calendar))
+  text_of(
+    board_lines(script, days, dates, target)
+      + date_summary(dates, calendar)
+      + day_out_of_days(timetable)
+  )
 }
 
 // `dates` has each day's date, or is empty if there's no calendar.
@@ -140,6 +144,22 @@ fn date_summary(dates: [Date], calendar: Calendar) -> List<Text> {
   idle = calendar.shoot()
     .count(date => date < last and not calendar.is_off(date) and not dates.has(date))
   ["Last day: {last}", "Idle dates: {idle}"]
+}
+
+fn day_out_of_days(timetable: [DatedDay]) -> List<Text> {
+  actors = Set.of(timetable.flat_map(dated => dated.day.cast_list())).keys().sorted()
+  if actors.is_empty() { return [] }
+
+  heading: List<Text> = ["", "Day out of days"]
+  heading + actors.map(name => actor_line(name, timetable))
+}
+
+fn actor_line(name: Text, timetable: [DatedDay]) -> Text {
+  worked = timetable.filter_map(dated => if dated.day.calls(name) { dated.date } else { none })
+  start = worked[0]
+  finish = worked[worked.size - 1]
+  hold = timetable.count(dated => start < dated.date < finish and not dated.day.calls(name))
+  "  {listed([name])}: start {start}, finish {finish}, work {worked.size}, hold {hold}"
 }
 
 // The widths are the same for all the days, so that the columns line up down the board.

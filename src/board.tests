@@ -1,3 +1,4 @@
+import ./calendar_file
 import ./measurer { Script }
 
 fn board_for(text: Str, target: Eighths) -> Text {
@@ -155,4 +156,11 @@ test "whatever the names, each day lists its own strips, cast and total" (
     Script pages: {lengths.format(drawn.sum(scene => Int(scene.eighths)))}
 
     """
+}
+
+test "a name can't put escape codes in the day out of days" {
+  script = odd_breakdown([OddScene { suffix: none, place: :plain, cast: [:escape], eighths: 1 }])
+  calendar = calendar_file.parse("shoot: 2027-03-01 to 2027-03-01", script.scenes)
+  expect dated_board(script, 8, calendar)
+    .ends_with("\n  \u{fffd}[2J\u{fffd}: start 2027-03-01, finish 2027-03-01, work 1, hold 0\n")
 }

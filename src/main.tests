@@ -462,3 +462,182 @@ test "the counts are checked and warned of, whatever the calendar" with scenario
     expect run_command("script -c dates") == run_command("script")
   })
 }
+
+test "days that are off count as neither idle nor hold" with scenarios {
+  calendar = """
+    shoot: 2027-03-04 to 2027-03-19
+    off: Sat, Sun, 2027-03-08
+
+    """
+
+  expect_with_calendar(film, calendar, CommandResult {
+    stdout: """
+      DAY 1, Thu 2027-03-04: PIER
+        1  EXT. PIER - DAY    1/4  MARA, TOM
+        Cast: MARA, TOM
+        Pages: 1/4
+
+      DAY 2, Fri 2027-03-05: CAFE
+        2  INT. CAFE - DAY    1/4  IDA, TOM
+        Cast: IDA, TOM
+        Pages: 1/4
+
+      DAY 3, Tue 2027-03-09: SCHOOL, ROAD
+        3  INT. SCHOOL - DAY  1/8  COLE, MARA
+        4  EXT. ROAD - DAY    1/8  IDA, MARA
+        Cast: COLE, IDA, MARA
+        Pages: 1/4
+
+      4 scenes in 3 days
+      Daily target: 1/4
+      Script pages: 3/4
+      Last day: 2027-03-09
+      Idle dates: 0
+
+      Day out of days
+        COLE: start 2027-03-09, finish 2027-03-09, work 1, hold 0
+        IDA: start 2027-03-05, finish 2027-03-09, work 2, hold 0
+        MARA: start 2027-03-04, finish 2027-03-09, work 2, hold 1
+        TOM: start 2027-03-04, finish 2027-03-05, work 2, hold 0
+
+      """,
+  })
+}
+
+test "days are printed and numbered in date order" with scenarios {
+  calendar = """
+    shoot: 2027-03-01 to 2027-03-19
+    off: Sat, Sun
+    location SCHOOL: only Mon
+    actor IDA: not 2027-03-04 to 2027-03-10
+
+    """
+
+  expect_with_calendar(film, calendar, CommandResult {
+    stdout: """
+      DAY 1, Mon 2027-03-01: SCHOOL, ROAD
+        3  INT. SCHOOL - DAY  1/8  COLE, MARA
+        4  EXT. ROAD - DAY    1/8  IDA, MARA
+        Cast: COLE, IDA, MARA
+        Pages: 1/4
+
+      DAY 2, Tue 2027-03-02: PIER
+        1  EXT. PIER - DAY    1/4  MARA, TOM
+        Cast: MARA, TOM
+        Pages: 1/4
+
+      DAY 3, Wed 2027-03-03: CAFE
+        2  INT. CAFE - DAY    1/4  IDA, TOM
+        Cast: IDA, TOM
+        Pages: 1/4
+
+      4 scenes in 3 days
+      Daily target: 1/4
+      Script pages: 3/4
+      Last day: 2027-03-03
+      Idle dates: 0
+
+      Day out of days
+        COLE: start 2027-03-01, finish 2027-03-01, work 1, hold 0
+        IDA: start 2027-03-01, finish 2027-03-03, work 2, hold 1
+        MARA: start 2027-03-01, finish 2027-03-02, work 2, hold 0
+        TOM: start 2027-03-02, finish 2027-03-03, work 2, hold 0
+
+      """,
+  })
+}
+
+test "an idle date isn't a hold" with scenarios {
+  calendar = """
+    shoot: 2027-03-01 to 2027-03-04
+    actor TOM: not Mon
+    location ROAD: not Thu
+    actor COLE: only 2027-03-03 to 2027-03-31
+
+    """
+
+  expect_with_calendar(film, calendar, CommandResult {
+    stdout: """
+      DAY 1, Tue 2027-03-02: PIER
+        1  EXT. PIER - DAY    1/4  MARA, TOM
+        Cast: MARA, TOM
+        Pages: 1/4
+
+      DAY 2, Wed 2027-03-03: SCHOOL, ROAD
+        3  INT. SCHOOL - DAY  1/8  COLE, MARA
+        4  EXT. ROAD - DAY    1/8  IDA, MARA
+        Cast: COLE, IDA, MARA
+        Pages: 1/4
+
+      DAY 3, Thu 2027-03-04: CAFE
+        2  INT. CAFE - DAY    1/4  IDA, TOM
+        Cast: IDA, TOM
+        Pages: 1/4
+
+      4 scenes in 3 days
+      Daily target: 1/4
+      Script pages: 3/4
+      Last day: 2027-03-04
+      Idle dates: 1
+
+      Day out of days
+        COLE: start 2027-03-03, finish 2027-03-03, work 1, hold 0
+        IDA: start 2027-03-03, finish 2027-03-04, work 2, hold 0
+        MARA: start 2027-03-02, finish 2027-03-03, work 2, hold 0
+        TOM: start 2027-03-02, finish 2027-03-04, work 2, hold 1
+
+      """,
+  })
+}
+
+test "a calendar's names and lines may be typed in any way" with scenarios {
+  script =
+    "INT. O'NEILL'S - DAY\n\nA bar at noon.\n\nMcCOY\nThe usual.\n\nIDA\nYou have no usual.\n\n"
+      + "EXT. YARD - DAY\n\nIda hangs out sheets.\n\nIDA\nHe'll be back.\n\nMcCOY (V.O.)\nI never left.\n\n"
+      + "INT. STUDIO: B - DAY\n\nA red lamp comes on.\n\nTOM, JR.\nAre we live?\n\nIDA\nWe were.\n"
+
+  calendar = """
+    # The second draft
+    actor McCoy: only 2027-03-01 to 2027-03-03
+    ACTOR MCCOY: ONLY FRI
+    actor mccoy: not 2027-02-20 to 2027-03-02
+
+    location O’Neill’s: not Wed
+    location Studio: B: only Sat, Sun
+    actor Tom, Jr.: not 2027-03-01
+    off: sun
+    Shoot: 2027-03-01 to 2027-03-12
+
+    """
+
+  expect_with_calendar(script, calendar, CommandResult {
+    stdout: """
+      DAY 1, Wed 2027-03-03: YARD
+        2  EXT. YARD - DAY       1/4  IDA, MCCOY
+        Cast: IDA, MCCOY
+        Pages: 1/4
+
+      DAY 2, Fri 2027-03-05: O'NEILL'S
+        1  INT. O'NEILL'S - DAY  1/4  IDA, MCCOY
+        Cast: IDA, MCCOY
+        Pages: 1/4
+
+      DAY 3, Sat 2027-03-06: STUDIO: B
+        3  INT. STUDIO: B - DAY  1/8  IDA, TOM, JR.
+        Cast: IDA, TOM, JR.
+        Pages: 1/8
+
+      3 scenes in 3 days
+      Daily target: 1/4
+      Script pages: 5/8
+      Last day: 2027-03-06
+      Idle dates: 3
+
+      Day out of days
+        IDA: start 2027-03-03, finish 2027-03-06, work 3, hold 0
+        MCCOY: start 2027-03-03, finish 2027-03-05, work 2, hold 0
+        TOM, JR.: start 2027-03-06, finish 2027-03-06, work 1, hold 0
+
+      """,
+  })
+}
