@@ -164,3 +164,150 @@ test "a name can't put escape codes in the day out of days" {
   expect dated_board(script, 8, calendar)
     .ends_with("\n  \u{fffd}[2J\u{fffd}: start 2027-03-01, finish 2027-03-01, work 1, hold 0\n")
 }
+
+// A slow model of the calendar follows. Its dates are days of March 2027, which starts on a Monday.
+type MarchDay = Int where 1 <= it <= 12
+type WeekdayIndex = Int where 0 <= it <= 6
+type Item = single(MarchDay) | between(MarchDay, MarchDay) | weekly(WeekdayIndex)
+type Actor = ann | bob | cy
+type Subject = crew | actor(Actor) | place(Place)
+type Tiny = Int where 1 <= it <= 3
+data Rule { subject: Subject, is_only: Bool, item: Item, second: Item? }
+data TinyScene { place: Place, cast: [Actor?; 2], eighths: Tiny }
+
+const weekdays = ["Mon", "Tue", "Wed", "Thu", "Fri", "Sat", "Sun"]
+
+fn march(day: Int) -> Text { "2027-03-{day.zero_pad(2)}" }
+
+fn Item.typed(self) -> Text {
+  match self {
+    :single(day) => march(day)
+    :between(one, other) => "{march(min(one, other))} to {march(max(one, other))}"
+    :weekly(index) => weekdays[index]
+  }
+}
+
+fn Item.holds(self, date: Int) -> Bool {
+  match self {
+    :single(day) => date == day
+    :between(one, other) => min(one, other) <= date <= max(one, other)
+    :weekly(index) => (date - 1) % 7 == index
+  }
+}
+
+fn Rule.typed(self) -> Text {
+  list = if @second is some(second) { "{@item.typed()}, {second.typed()}" } else { @item.typed() }
+  word = if @is_only { "only" } else { "not" }
+  match @subject {
+    :crew => "off: {list}\n"
+    :actor(actor) => "actor {actor.name}: {word} {list}\n"
+    :place(place) => "location {place.name}: {word} {list}\n"
+  }
+}
+
+fn Rule.lists(self, date: Int) -> Bool {
+  @item.holds(date) or @second is some(second) and second.holds(date)
+}
+
+fn can_have(subject: Subject, date: Int, rules: [Rule]) -> Bool {
+  own = rules.filter(rule => rule.subject == subject)
+  only = own.filter(rule => rule.is_only and subject != :crew)
+  not own.any(rule => not only.has(rule) and rule.lists(date))
+    and (only.is_empty() or only.any(rule => rule.lists(date)))
+}
+
+// Whether a day of the undated board, or the whole board, has this subject in it.
+fn involves(block: Str, subject: Subject) -> Bool {
+  match subject {
+    :crew => true
+    :actor(actor) => block.contains(" {actor.name.upper_ascii()}")
+    :place(place) => block.contains(" {place.name.upper_ascii()}")
+  }
+}
+
+fn tiny_breakdown(drawn: [TinyScene]) -> Breakdown {
+  scenes = List.filled_by(drawn.size, index => {
+    tiny = drawn[index]
+    location = tiny.place.name.upper_ascii()
+    cast = tiny.cast.filter_map(actor => actor?.name.upper_ascii())
+    Scene {
+      index,
+      number: "{index + 1}",
+      heading: "",
+      location,
+      cast,
+      lines: 1,
+      eighths: tiny.eighths,
+    }
+  })
+
+  total = measurer.PageTotal { lines: drawn.sum(tiny => Int(tiny.eighths)), lines_per_page: 8 }
+  Breakdown.accept(scenes, total)
+}
+
+// The board, made from the undated one's days and summary, if `way` has each day's date.
+fn model_board(blocks: [Text], way: [Int], first: Int, rules: [Rule]) -> Text {
+  var text = "", worked = Map<Actor, List<Int>>()
+  for index, date in way.sorted() {
+    block = blocks[way.find(date) else panic("it's from that list")]
+    text.add(
+      "DAY {index + 1}, {weekdays[(date - 1) % 7]} {march(date)}:{block.cut(':').1 else ""}\n\n"
+    )
+    for actor in Actor.all {
+      if involves(block, :actor(actor)) { worked.get_or_insert(actor, []).push(date) }
+    }
+  }
+
+  last = way.max() else panic("there's a scene")
+  var idle = -way.size
+  for date in first..=last { idle += Int(can_have(:crew, date, rules)) }
+  text.add("{blocks[way.size]}Last day: {march(last)}\nIdle dates: {idle}\n")
+
+  if not worked.is_empty() { text.add("\nDay out of days\n") }
+  for actor in Actor.all {
+    dates = worked.get(actor) else continue
+    (start, finish) = (dates[0], dates[dates.size - 1])
+    hold = way.count(date => start <= date <= finish) - dates.size
+    text.add("  {actor.name.upper_ascii()}: start {march(start)}, finish {march(finish)}, ")
+    text.add("work {dates.size}, hold {hold}\n")
+  }
+
+  text
+}
+
+test "a dated board is the undated one, in the best of all the ways to date it" (
+  opening: TinyScene,
+  others: [TinyScene?; 4],
+  drawn_rules: [Rule?; 6],
+  first: Tiny,
+) {
+  script = tiny_breakdown([opening] + others.filter_map(scene => scene))
+  undated = strip_board(script, 3)
+  blocks = undated.split_text("\n\n").map(block => "{block}")
+  rules = drawn_rules.filter_map(rule => rule).filter(rule => involves(undated, rule.subject))
+  text = "{rules.map(rule => rule.typed()).join("")}shoot: {march(first)} to {march(10)}"
+  calendar = calendar_file.parse(text, script.scenes)
+
+  var ways: List<List<Int>> = [[]]
+  for index, block in blocks[..blocks.size - 1] {
+    var longer = List<List<Int>>()
+    for date in first..=10 {
+      if rules.all(
+        rule => not involves(block, rule.subject) or can_have(rule.subject, date, rules)
+      ) {
+        longer.append(ways.filter(way => not way.has(date)).map(way => way + [date]))
+      }
+    }
+
+    if longer.is_empty() {
+      day = schedule.plan(script, 3)[index]
+      expect dated_board(script, 3, calendar) fails dating.Undatable { index, day }
+      return
+    }
+
+    ways = longer
+  }
+
+  best = ways.min_by(way => (way.max() else 0, way[..])) else panic("there's a way")
+  expect dated_board(script, 3, calendar) == model_board(blocks, best, first, rules)
+}
