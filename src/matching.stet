@@ -68,7 +68,7 @@ fn vacate(date: Size, open: [List<Bool>], edit dates: List<Size>, edit tried: Li
   tried[date] = true
   day = dates.find(date) else return true
   for other, is_open in open[day] {
-    if is_open and not tried[other] and vacate(other, open, edit dates, edit tried) {
+    if not tried[other] and is_open and vacate(other, open, edit dates, edit tried) {
       dates[day] = other
       return true
     }
