@@ -1,5 +1,5 @@
 // The user's calendar: when the shoot is, and when each actor and location can be had.
-import time { Date }
+import time { Date, epoch_day }
 
 pub table Weekday | label: Str {
   mon             | "Mon"
@@ -34,15 +34,50 @@ pub fn weekday(date: Date) -> Weekday { Weekday.all[date.weekday() - 1] }
 // Every date of the shoot, including those that are off.
 pub fn Calendar.shoot(self) -> List<Date> { @first.through(@last) }
 
-pub fn Calendar.is_off(self, date: Date) -> Bool { covers(@off, date) }
+pub fn Calendar.is_off(self, date: Date) -> Bool {
+  claim result == lists(@off, date)
+
+  covers(@off, date)
+}
 
 pub fn Availability.allows(self, date: Date) -> Bool {
+  claim result == is_available(self, date)
+
   (@only.is_empty() or covers(@only, date)) and not covers(@never_on, date)
 }
 
 fn covers(spans: [Span], date: Date) -> Bool {
+  claim result == lists(spans, date)
+
   spans.any(span => match span {
     :range(first, last) => first <= date <= last
     :weekly(day) => weekday(date) == day
   })
+}
+
+// What the claims take a calendar to mean, from here on.
+
+pub spec fn is_working_date(calendar: Calendar, date: Date) -> Bool {
+  epoch_day(calendar.first) <= epoch_day(date) <= epoch_day(calendar.last)
+    and not lists(calendar.off, date)
+}
+
+pub spec fn can_have(calendar: Calendar, kind: Kind, name: Text, date: Date) -> Bool {
+  every need, availability in calendar.availability {
+    if need.kind == kind and need.name == name { is_available(availability, date) }
+  }
+}
+
+pub spec fn is_available(availability: Availability, date: Date) -> Bool {
+  if lists(availability.never_on, date) { return false }
+  availability.only.size == 0 or lists(availability.only, date)
+}
+
+pub spec fn lists(spans: [Span], date: Date) -> Bool {
+  any span in spans {
+    match span {
+      :range(first, last) => epoch_day(first) <= epoch_day(date) <= epoch_day(last)
+      :weekly(day) => Int(day) + 1 == time.weekday_of(date)
+    }
+  }
 }

@@ -220,4 +220,8 @@ pub fn Day.cast_list(self) -> List<Text> {
   @cast.keys().sorted()
 }
 
-pub fn Day.calls(self, name: Str) -> Bool { @cast.has(name) }
+pub fn Day.calls(self, name: Text) -> Bool {
+  claim result == speaks_in(@scenes, name)
+
+  @cast.has(name)
+}
