@@ -1,13 +1,13 @@
 // Lays out the strip board.
 import printf
-import time { Date }
+import time { Date, date_text, epoch_day }
 import unicode
 import ./breakdown { Breakdown }
-import ./calendar { Calendar }
-import ./dating { DatedDay }
+import ./calendar { Calendar, is_working_date }
+import ./dating { DatedDay, Undatable }
 import ./lengths { Eighths }
 import ./measurer { Scene }
-import ./schedule { Day }
+import ./schedule { Day, speaks_in }
 
 pub fn strip_board(script: Breakdown, target: Eighths) -> Text {
   claim result.line_list() == written_board(
@@ -30,9 +30,33 @@ pub fn strip_board(script: Breakdown, target: Eighths) -> Text {
 
 // The same days in date order, with what the calendar adds below them.
 pub fn dated_board(script: Breakdown, target: Eighths, calendar: Calendar) -> Text {
-  timetable = dating.timetable(schedule.plan(script, target), calendar)
+  claim if dating.timetable(schedule.plan(script, target), calendar) returns timetable {
+    succeeds and result.line_list() == written_dated_board(script, timetable, target, calendar)
+  }
+
+  claim if fails Undatable(undatable) {
+    dating.is_first_undatable(calendar, schedule.plan(script, target), undatable)
+  }
+
+  claim if succeeds {
+    every scene in script.scenes {
+      result.line_list().has(written_strip(scene, Columns.fitting(script.scenes)))
+    }
+  }
+
+  claim if succeeds {
+    every byte in result.bytes { byte == '\n' or byte >= ' ' and byte != 127 }
+  }
+
+  planned = schedule.plan(script, target)
+  timetable = dating.timetable(planned, calendar)
   days = timetable.map(dated => dated.day)
   dates = timetable.map(dated => dated.date)
+  proof permutation_sum(days, planned, day => day.total)
+  prove every scene in script.scenes { schedule.times_shot(days, scene) == 1 } by {
+    permutation_sum(days, planned, day => day.scenes.count_of(scene))
+  }
+
   text_of(
     board_lines(script, days, dates, target)
       + date_summary(dates, calendar)
@@ -140,6 +164,9 @@ fn summary(script: Breakdown, days: [Day], target: Eighths) -> List<Text> {
 }
 
 fn date_summary(dates: [Date], calendar: Calendar) -> List<Text> {
+  claim result == written_date_summary(dates, calendar)
+  claim every line in result { is_one_line(line) }
+
   last = dates.last() else return []
   idle = calendar.shoot()
     .count(date => date < last and not calendar.is_off(date) and not dates.has(date))
@@ -147,18 +174,56 @@ fn date_summary(dates: [Date], calendar: Calendar) -> List<Text> {
 }
 
 fn day_out_of_days(timetable: [DatedDay]) -> List<Text> {
-  actors = Set.of(timetable.flat_map(dated => dated.day.cast_list())).keys().sorted()
+  claim result == written_day_out_of_days(timetable)
+  claim every line in result { is_one_line(line) }
+
+  actors = whole_cast(timetable)
   if actors.is_empty() { return [] }
 
   heading: List<Text> = ["", "Day out of days"]
   heading + actors.map(name => actor_line(name, timetable))
 }
 
+fn whole_cast(timetable: [DatedDay]) -> List<Text> {
+  claim every name: Text {
+    result.count_of(name)
+      == if timetable.any(dated => speaks_in(dated.day.scenes, name)) { 1 } else { 0 }
+  }
+
+  claim result.is_sorted()
+
+  var cast = Set<Text>()
+  for index, dated in timetable {
+    invariant every name: Text {
+      cast.has(name) == timetable[..index].any(done => speaks_in(done.day.scenes, name))
+    }
+
+    called = dated.day.cast_list()
+    prove every name: Text { called.has(name) == speaks_in(dated.day.scenes, name) } by {
+      count_of_positive(called, name)
+    }
+
+    cast.extend(called)
+  }
+
+  cast.keys().sorted()
+}
+
 fn actor_line(name: Text, timetable: [DatedDay]) -> Text {
+  claim result == written_actor_line(name, timetable)
+  claim is_one_line(result)
+
   worked = timetable.filter_map(dated => if dated.day.calls(name) { dated.date } else { none })
+  prove worked
+    == timetable.filter(dated => speaks_in(dated.day.scenes, name)).map(dated => dated.date)
   start = worked[0]
   finish = worked[worked.size - 1]
   hold = timetable.count(dated => start < dated.date < finish and not dated.day.calls(name))
+  prove hold == timetable.count(dated => {
+    epoch_day(start) < epoch_day(dated.date) < epoch_day(finish)
+      and not speaks_in(dated.day.scenes, name)
+  })
+
   "  {listed([name])}: start {start}, finish {finish}, work {worked.size}, hold {hold}"
 }
 
@@ -278,7 +343,7 @@ spec fn written_day(
 
 spec fn written_heading(number: Int, day: Day, date: Date?) -> [u8] {
   when = if date is some(given) {
-    ", ".bytes + written_weekday(given) + " " + time.date_text(given)
+    ", ".bytes + written_weekday(given) + " " + date_text(given)
   } else {
     []
   }
@@ -301,6 +366,55 @@ spec fn written_summary(script: Breakdown, days: Int, target: Int) -> [List<u8>]
     "Script pages: ".bytes
       + lengths.written((8 * script.page_total.lines).ceil_div(script.page_total.lines_per_page)),
   ]
+}
+
+spec fn written_dated_board(
+  script: Breakdown,
+  timetable: [DatedDay],
+  target: Int,
+  calendar: Calendar,
+) -> [List<u8>] {
+  days = timetable.map(dated => dated.day)
+  dates = timetable.map(dated => dated.date)
+  written_board(script, days, dates, target, Columns.fitting(script.scenes))
+    + written_date_summary(dates, calendar)
+    + written_day_out_of_days(timetable)
+}
+
+spec fn written_date_summary(dates: [Date], calendar: Calendar) -> [List<u8>] {
+  last = dates.last() else return []
+  idle = calendar.first.through(calendar.last).count(date => {
+    is_working_date(calendar, date) and epoch_day(date) < epoch_day(last) and not dates.has(date)
+  })
+
+  ["Last day: ".bytes + date_text(last), "Idle dates: ".bytes + signed_decimal(idle)]
+}
+
+spec fn written_day_out_of_days(timetable: [DatedDay]) -> [List<u8>] {
+  actors = whole_cast(timetable)
+  if actors.is_empty() { return [] }
+  [[], "Day out of days".bytes] + actors.map(name => written_actor_line(name, timetable))
+}
+
+spec fn written_actor_line(name: Text, timetable: [DatedDay]) -> [u8] {
+  worked = timetable.filter(dated => speaks_in(dated.day.scenes, name)).map(dated => dated.date)
+  start = worked.first() else return []
+  finish = worked.last() else return []
+  hold = timetable.count(dated => {
+    epoch_day(start) < epoch_day(dated.date) < epoch_day(finish)
+      and not speaks_in(dated.day.scenes, name)
+  })
+
+  "  ".bytes
+    + listed([name])
+    + ": start "
+    + date_text(start)
+    + ", finish "
+    + date_text(finish)
+    + ", work "
+    + signed_decimal(worked.size)
+    + ", hold "
+    + signed_decimal(hold)
 }
 
 spec fn counted(count: Int, noun: [u8]) -> [u8] {

@@ -80,6 +80,12 @@ fn run(options: Options) {
   }
 
   claim never uses Stdout except [io.write_stdout]
+  claim if options.calendar is none {
+    io.read_text.calls.size <= 1
+      and calendar_file.parse never called
+      and board.dated_board never called
+  }
+
   claim if succeeds {
     if options.calendar is none {
       last board.strip_board returned text and io.printed() == text.bytes
@@ -179,6 +185,10 @@ spec fn names(message: [u8], scene: Scene) -> Bool {
 }
 
 fn no_date_message(undatable: Undatable) -> Text {
+  claim every scene in undatable.day.scenes {
+    result.contains("\n  scene ".bytes + scene.number + ", " + scene.heading)
+  }
+
   var text =
     "no order of the days fits the calendar. Day {undatable.index + 1} of the undated board "
       + "is the first that can't be dated along with those before it:"
@@ -212,6 +222,12 @@ fn main() -> u8 {
 
   claim after Breakdown.accept(_, _) failed Refusal(refusal) {
     any io.print_error(message) returned _ { message == "eighths: ".bytes + explanation(refusal) }
+  }
+
+  claim after board.dated_board(_, _, _) failed Undatable(undatable) {
+    any io.print_error(message) returned _ {
+      message == "eighths: ".bytes + no_date_message(undatable)
+    }
   }
 
   options = cli.read<Options>("eighths") catch e { return cli.report(e) }
