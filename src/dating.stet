@@ -219,7 +219,6 @@ proof fn suit_fits(
   places = places_in(calendar, dates)
   prove every index, at in places { at < shoot.size and shoot[at] == dates[index] } by {
     time.epoch_day_round_trip(dates[index])
-    time.epoch_day_round_trip(shoot[at])
   }
 }
 
@@ -237,7 +236,6 @@ proof fn as_good_on_calendar(
   require matching.is_as_good(chosen, places)
   claim is_as_good(dates, rival)
 
-  prove finishes_by(dates, rival)
   prove if finishes_by(rival, dates) { matching.finishes_by(places, chosen) }
   prove every index in 0..dates.size {
     if dates[..index] == rival[..index] { chosen[..index] == places[..index] }

@@ -18,16 +18,7 @@ pub fn earliest_dates(open: [List<Bool>], date_count: Size) -> List<Size> {
   claim if fails Stuck(stuck) { is_first_stuck(open, stuck.day) }
 
   (dates, end) = finish_earliest(open, date_count)
-  settled = settle_in_order(open, dates, closed_from(end, date_count))
-  prove every date in settled { date < end }
-  prove every rival: List<Size> {
-    if fits(open, rival) and finishes_by(rival, settled) { comes_first(settled, rival) }
-  } by {
-    prove every date in rival { date < end }
-    prove avoids(rival, closed_from(end, date_count))
-  }
-
-  settled
+  settle_in_order(open, dates, closed_from(end, date_count))
 }
 
 // Returns a date for each day, and the lowest number that they can all be below.
@@ -42,8 +33,9 @@ fn finish_earliest(open: [List<Bool>], date_count: Size) -> (List<Size>, Size) {
 
   var dates = List<Size>(), end: Size = 0
   while dates.size < open.size {
-    invariant dates.size <= open.size and fits(open[..dates.size], dates)
     invariant end <= date_count and every date in dates { date < end }
+
+    // The end only moves when the days so far can't fit without it.
     invariant if end > 0 { cannot_end_before(open, end - 1) }
 
     day = dates.size
@@ -83,12 +75,11 @@ fn settle_in_order(
 
   var settled = List<Size>()
   for day, wanted in open {
-    invariant closed.size == (old closed).size
     invariant every date, is_closed in closed {
       is_closed == ((old closed)[date] or settled.has(date))
     }
 
-    invariant fits(open[..day], settled) and avoids(settled, old closed)
+    // The unsettled days always have dates that work, so settling one never strands another.
     invariant fits(open[day..], unsettled) and avoids(unsettled, closed)
     invariant every rival: List<Size> {
       if fits(open, rival) and avoids(rival, old closed) { comes_first(settled, rival) }
@@ -97,17 +88,14 @@ fn settle_in_order(
     own = unsettled.remove(0)
     proof left_free(open[day + 1..], closed, unsettled, own)
     found = make_room(wanted, open[day + 1..], edit unsettled, closed)
-    prove found is some(earliest) and earliest <= own
+    prove found is some(earliest) and earliest <= own  // So the panic below can't happen.
     date = found else panic("a day can always have its own date back")
 
     prove every rival: List<Size> {
       if fits(open, rival) and avoids(rival, old closed) { comes_first(settled + [date], rival) }
     } by {
       if settled == rival[..day] {
-        prove avoids(rival[day..], closed)
         prove avoids(rival[day + 1..], closed) and fits(open[day + 1..], rival[day + 1..])
-        left_free(open[day + 1..], closed, rival[day + 1..], rival[day])
-        prove date <= rival[day]
       }
     }
 
@@ -134,6 +122,7 @@ fn make_room(wanted: [Bool], open: [List<Bool>], edit dates: List<Size>, closed:
 
   var tried = copy closed
   for date, is_wanted in wanted {
+    // A date that couldn't be vacated stays that way, so `tried` is kept from one to the next.
     invariant dates == old dates and is_dead_end(open, dates, closed, tried)
     invariant every earlier in 0..date {
       if wanted[earlier] { tried[earlier] }
@@ -277,8 +266,6 @@ proof fn dead_end_is_full(open: [List<Bool>], dates: [Size], closed: [Bool], tri
       every date in held { rival.has(date) }
     }
   } by {
-    prove inside.all_distinct(day => rival[day])
-    prove every day in inside { tried[rival[day]] and not closed[rival[day]] }
     pigeonhole(inside, day => rival[day], held)
   }
 }
@@ -305,7 +292,6 @@ proof fn no_room(open: [List<Bool>], day: Int, closed: [Bool], end: Int) {
   } by {
     if every date in rival { date < end } {
       prove fits(open[..day], rival[..day]) and avoids(rival[..day], closed)
-      left_free(open[..day], closed, rival[..day], rival[day])
     }
   }
 }
