@@ -1,7 +1,8 @@
 # Notes
 
 ## Open questions about the spec
-- **Is `Mon to Fri` a range?** I read "weekdays (Mon to Sun)" as giving their names, and a range as running between two dates. So it's refused, with a message that says what a list holds. Write `Mon, Tue, Wed, Thu, Fri`.
+- **May `--together` split a location that fits in one day?** The ticket doesn't say so, and rule 8 stands. So a listed scene brings the rest of such a location with it, and if that's over the target, there's no board, even if the listed scenes alone would fit.
+- **Is `1,2,1` a list?** I read "different" as ruling out any repeat, which is likely a slip for another number. So it's refused.
 
 ## Rules that must always hold
 1. I never get a board unless every scene has at least one eighth, and the counts add up exactly to the script's page total, rounded up to the next eighth.
@@ -18,6 +19,8 @@
 12. No day is on a date that my calendar rules out, for the crew, its cast or its locations, and no date has two days.
 13. A calendar never changes which scenes share a day, and the day out of days agrees with the board above it.
 14. If any order of the days fits my calendar, I get a board, and no order finishes earlier.
+15. Whenever I get a board, the scenes of each `--together` list are on one day.
+16. If my board already has each list on one day, `--together` changes nothing.
 
 ## Other rules
 - The page total is the measurer's own: the lines of the laid-out script over the lines on a page.
@@ -46,10 +49,16 @@
 - A day may reach the target exactly. A scene that's longer than the target gets a day of its own, marked as over the target.
 - Small locations share a day for as long as they fit under the target, however many there are.
 - A day is filled with whatever fits and calls the fewest extra actors, from its own location first. Day and night scenes may share a day.
+- A `--together` list has two or more scene numbers, with commas between them, and none empty or repeated. Spaces around a number don't matter, but its case does. A malformed list exits with 2 before the script is read.
+- A listed number that isn't on the board, such as an omitted scene's, exits with 2. That's checked after the counts and before the calendar. Whether the lists fit in a day is checked after the calendar is read.
+- Lists that share a scene, or a location that fits in one day, are on one day. If that day would be over the target, the command exits with 1. For each such day it gives the length, the listed scenes and any location that had to be kept whole.
+- If any list isn't on one day already, the whole board is planned again, so other days may change too. A list's day is filled from its own locations first, taken in script order, and then like any other.
+- On a board that's planned again, a list's day has its strips in script order, but with each location's together. Days go in script order, but with those that start at one location together.
 - Byte-order marks, direction marks, zero-width spaces and soft hyphens are left out, wherever they are. On the board, a control character from the script is shown as U+FFFD.
 - The calendar is read after the counts are checked and warned of. So a refused script exits with 1 whatever its calendar holds, and a refused calendar still gets the warnings.
 - A calendar is UTF-8 text, and only its first wrong line is reported. Skipped lines count in the numbering. Extra spaces don't matter, even before a `#`, and the invisible marks that are left out of a script are left out here too. A `#` later in a line isn't a comment.
 - `shoot` takes one range, even for one date, and its 1,000 dates include those that are off. A list can't be empty or have an empty item. A weekday is just its three letters.
+- A list may hold a range of weekdays, with both ends included. `Fri to Mon` is four weekdays, and `Mon to Mon` is one. A range can't mix a weekday with a date, and `shoot` takes dates alone.
 - An `actor` has to be in a cast, and a `location` has to be a location, as the board gives them. An actor and a location that have the same name are kept apart.
 - In a calendar's names, ' ’ ‘ ʼ ` and ´ are all one apostrophe. If that makes a name match several on the board, the line holds for them all.
 - With any `only` lines for a name, a date must be in one of them, even if they're all outside the shoot. `not` and `off` always win.
