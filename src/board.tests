@@ -168,7 +168,13 @@ test "a name can't put escape codes in the day out of days" {
 // A slow model of the calendar follows. Its dates are days of March 2027, which starts on a Monday.
 type MarchDay = Int where 1 <= it <= 12
 type WeekdayIndex = Int where 0 <= it <= 6
-type Item = single(MarchDay) | between(MarchDay, MarchDay) | weekly(WeekdayIndex)
+
+type Item =
+  | single(MarchDay)
+  | between(MarchDay, MarchDay)
+  | weekly(WeekdayIndex)
+  | weekly_between(WeekdayIndex, WeekdayIndex)
+
 type Actor = ann | bob | cy
 type Subject = crew | actor(Actor) | place(Place)
 type Tiny = Int where 1 <= it <= 3
@@ -184,6 +190,7 @@ fn Item.typed(self) -> Text {
     :single(day) => march(day)
     :between(one, other) => "{march(min(one, other))} to {march(max(one, other))}"
     :weekly(index) => weekdays[index]
+    :weekly_between(first, last) => "{weekdays[first]} to {weekdays[last]}"
   }
 }
 
@@ -192,6 +199,11 @@ fn Item.holds(self, date: Int) -> Bool {
     :single(day) => date == day
     :between(one, other) => min(one, other) <= date <= max(one, other)
     :weekly(index) => (date - 1) % 7 == index
+    :weekly_between(first, last) => {
+      var index: Int = first
+      while index != last and index != (date - 1) % 7 { index = (index + 1) % 7 }
+      index == (date - 1) % 7
+    }
   }
 }
 

@@ -31,6 +31,21 @@ pub data Calendar {
 
 pub fn weekday(date: Date) -> Weekday { Weekday.all[date.weekday() - 1] }
 
+// Both ends are included, and it runs on through the weekend if it has to.
+pub fn Weekday.through(self, last: Weekday) -> List<Weekday> {
+  claim every day: Weekday {
+    result.has(day) == (days_until(self, day) <= days_until(self, last))
+  }
+
+  Weekday.all.filter(day => {
+    if Int(self) <= Int(last) {
+      Int(self) <= Int(day) <= Int(last)
+    } else {
+      Int(self) <= Int(day) or Int(day) <= Int(last)
+    }
+  })
+}
+
 // Every date of the shoot, including those that are off.
 pub fn Calendar.shoot(self) -> List<Date> { @first.through(@last) }
 
@@ -56,6 +71,8 @@ fn covers(spans: [Span], date: Date) -> Bool {
 }
 
 // What the claims take a calendar to mean, from here on.
+
+spec fn days_until(from: Weekday, day: Weekday) -> Int { (Int(day) - Int(from) + 7) % 7 }
 
 pub spec fn is_working_date(calendar: Calendar, date: Date) -> Bool {
   epoch_day(calendar.first) <= epoch_day(date) <= epoch_day(calendar.last)

@@ -13,6 +13,7 @@ pub type Mistake =
   | not_an_item(Text)
   | not_a_date(Text)
   | backward_range(Text)
+  | mixed_range(Text)
   | shoot_not_a_range
   | shoot_too_long
   | second_shoot
@@ -29,10 +30,12 @@ fn Mistake.message(self) -> Text {
   match self {
     :malformed => "expected \"shoot:\", \"off:\", or \"actor NAME:\" or \"location NAME:\" "
       + "and then \"not\" or \"only\""
-    :not_an_item(item) => "expected a real date such as 2027-03-01, a range of dates or a "
-      + "weekday such as Mon, but found \"{item}\""
+    :not_an_item(item) => "expected a real date such as 2027-03-01, a weekday such as Mon or a "
+      + "range of either, but found \"{item}\""
     :not_a_date(word) => "\"{word}\" isn't a real date, written as in 2027-03-01"
     :backward_range(range) => "{range} runs backward"
+    :mixed_range(range) => "expected a range between two dates, or two weekdays as in Mon to Fri, "
+      + "but found \"{range}\""
     :shoot_not_a_range => "the shoot has to be one range, such as 2027-03-01 to 2027-04-30"
     :shoot_too_long => "the shoot has more than {max_shoot_dates.with_commas()} dates"
     :second_shoot => "there's already a shoot line"
@@ -93,21 +96,36 @@ fn Reader.read_availability(edit self, kind: Kind, name: Str, text: Str) {
   }
 }
 
-fn parse_list(text: Str) -> List<Span> { text.split(',').map(item => parse_span(item.trim())) }
+fn parse_list(text: Str) -> List<Span> {
+  text.split(',').list().flat_map(item => parse_item(item.trim()))
+}
 
-fn parse_span(item: Str) -> Span {
-  if parse_range(item) is some((first, last)) { return :range(first, last) }
-  if Weekday.from_name(item.lower_ascii()) is some(day) { return :weekly(day) }
+fn parse_item(item: Str) -> List<Span> {
+  if parse_weekdays(item) is some(days) { return days.map(day => Span.weekly(day)) }
+  if parse_range(item) is some((first, last)) { return [:range(first, last)] }
 
   date = Date.parse(item) else fail Mistake.not_an_item(item)
-  :range(date, date)
+  [:range(date, date)]
+}
+
+// Reads a weekday or a range of them. Returns none if the text is neither.
+fn parse_weekdays(text: Str) -> List<Weekday>? {
+  (start, end) = range_ends(text) else (text, text)
+  match (Weekday.from_name(start.lower_ascii()), Weekday.from_name(end.lower_ascii())) {
+    (some(first), some(last)) => first.through(last)
+    (none, none) => none
+    else => fail Mistake.mixed_range(text)
+  }
 }
 
 // Returns none if the text isn't two words with "to" between them.
-fn parse_range(text: Str) -> (Date, Date)? {
+fn range_ends(text: Str) -> (Str, Str)? {
   [start, joiner, end] = text.words().list() else return none
-  if not joiner.equals_no_case_ascii("to") { return none }
+  if joiner.equals_no_case_ascii("to") { (start, end) } else { none }
+}
 
+fn parse_range(text: Str) -> (Date, Date)? {
+  (start, end) = try range_ends(text)
   first = Date.parse(start) else fail Mistake.not_a_date(start)
   last = Date.parse(end) else fail Mistake.not_a_date(end)
   if last < first { fail Mistake.backward_range(text) }

@@ -35,6 +35,17 @@ test "several lines for one name add up" {
   expect allowed(calendar, :actor, "MARA") == [1, 3, 5]
 }
 
+test "a range of weekdays includes both ends, and may run through the weekend" {
+  (list, days): (Str, List<Int>) = each(
+    ("Mon to Fri", [1, 2, 3, 4, 5, 8, 9, 10, 11, 12]),
+    ("Fri to Mon", [1, 5, 6, 7, 8, 12, 13, 14]),
+    ("Mon to Mon", [1, 8]),
+    ("SUN  TO mon, 2027-03-10, Thu to Thu", [1, 4, 7, 8, 10, 11, 14]),
+  )
+
+  expect allowed(read("{shoot}actor MARA: only {list}"), :actor, "MARA") == days
+}
+
 test "an actor and a location may have the same name" {
   calendar = read("{shoot}actor TOM: only Mon\nlocation TOM: only Tue")
   expect allowed(calendar, :actor, "TOM") == [1, 8]
@@ -85,7 +96,11 @@ test "a wrong line is refused by its number" {
     ("off: Sat # Weekend", :not_an_item("Sat # Weekend")),
     ("off: 2027-3-1", :not_an_item("2027-3-1")),
     ("off: 2027-02-29", :not_an_item("2027-02-29")),
-    ("off: Mon to Fri", :not_a_date("Mon")),
+    ("off: Mon-Fri", :not_an_item("Mon-Fri")),
+    ("off: Mon to Wed to Fri", :not_an_item("Mon to Wed to Fri")),
+    ("off: Mon to Friday", :mixed_range("Mon to Friday")),
+    ("off: Mon to 2027-03-05", :mixed_range("Mon to 2027-03-05")),
+    ("off: 2027-03-01 to Fri", :mixed_range("2027-03-01 to Fri")),
     ("off: 2027-03-01 to 2027-04-31", :not_a_date("2027-04-31")),
     ("off: 2027-03-02 to 2027-03-01", :backward_range("2027-03-02 to 2027-03-01")),
     (shoot, :second_shoot),
@@ -101,6 +116,8 @@ test "the shoot is one range, of 1 to 1,000 dates" {
   expect read("shoot: 2027-03-01 to 2027-03-01").shoot() == [march(1)]
   expect read("shoot: 2027-03-01 to 2029-11-24").shoot().size == 1000
   expect read("shoot: 2027-03-01 to 2029-11-25") fails BadCalendar.bad_line(1, :shoot_too_long)
+
+  expect read("shoot: Mon to Fri") fails BadCalendar.bad_line(1, :not_a_date("Mon"))
 
   wrong = each("", "2027-03-01", "Mon", "2027-03-01 to 2027-03-02, 2027-03-09")
   expect read("shoot: {wrong}") fails BadCalendar.bad_line(1, :shoot_not_a_range)

@@ -428,8 +428,8 @@ test "a calendar with a mistake is refused" with scenarios {
     ),
     (
       "shoot: 2027-02-22 to 2027-03-12\noff: Sun, 2027-02-29\n",
-      "line 2 of the calendar: expected a real date such as 2027-03-01, a range of dates or a "
-        + "weekday such as Mon, but found \"2027-02-29\"",
+      "line 2 of the calendar: expected a real date such as 2027-03-01, a weekday such as Mon or a "
+        + "range of either, but found \"2027-02-29\"",
     ),
     (
       "location \x1b[2J: not Mon",
