@@ -1,7 +1,10 @@
 // Groups scenes into shooting days.
+part regroup
+
 import ./breakdown { Breakdown }
 import ./lengths { Eighths }
 import ./measurer { Scene }
+import ./together { SceneList }
 
 // Scenes that are shot on the same day, in order. While planning, it may be only part of a day.
 pub type Day { pub readonly scenes: List<Scene>, pub readonly total: Eighths, cast: Set<Text> }
@@ -30,6 +33,19 @@ pub fn plan(script: Breakdown, target: Eighths) -> List<Day> {
   // No two days could have been one.
   claim is_compact(result, target)
 
+  pack(days_by_location(script, target, Set()), target)
+}
+
+// The `loose` locations aren't packed yet, so each of their scenes is a day.
+fn days_by_location(script: Breakdown, target: Eighths, loose: Set<Text>) -> List<Day> {
+  proved require every location in loose { length_at(script.scenes, location) > target }
+  claim every scene: Scene { times_shot(result, scene) == script.scenes.count_of(scene) }
+  claim every day in result { keeps_to(day, target) }
+  claim length_of(result) == script.scenes.sum(scene => scene.eighths)
+  claim every location: Text {
+    if length_at(script.scenes, location) <= target { days_at(result, location) <= 1 }
+  }
+
   by_location = script.scenes.group_by(scene => scene.location)
   proof sum_by_groups(script.scenes, scene => scene.location, by_location, scene => scene.eighths)
 
@@ -52,7 +68,8 @@ pub fn plan(script: Breakdown, target: Eighths) -> List<Day> {
         + _rest.entry_list().sum(group => group.value.sum(scene => scene.eighths))
       == script.scenes.sum(scene => scene.eighths)
 
-    packed = pack(day_for_each(scenes), target)
+    singles = day_for_each(scenes)
+    packed = if loose.has(place) { singles } else { pack(singles, target) }
     prove scenes.sum(scene => scene.eighths) == length_at(script.scenes, place)
     prove every location: Text { location == place or days_at(packed, location) == 0 }
     prove if length_at(script.scenes, place) <= target { days_at(packed, place) <= 1 }
@@ -60,7 +77,7 @@ pub fn plan(script: Breakdown, target: Eighths) -> List<Day> {
     days.append(packed)
   }
 
-  pack(days, target)
+  days
 }
 
 fn day_for_each(scenes: [Scene]) -> List<Day> {

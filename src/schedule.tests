@@ -18,8 +18,8 @@ fn script_of(rows: [(Str, Str, Int)]) -> Breakdown {
 }
 
 // The scene numbers, with a bar between days.
-fn planned(target: Eighths, rows: [(Str, Str, Int)]) -> Text {
-  plan(script_of(rows), target)
+fn planned(target: Eighths, rows: [(Str, Str, Int)], lists: [Str] = []) -> Text {
+  plan_with(script_of(rows), target, lists.map(text => together.parse(text)))
     .map(day => day.scenes.map(scene => scene.number).join(" "))
     .join(" | ")
 }
@@ -49,6 +49,67 @@ test "a scene that's longer than the target has a day to itself" {
 }
 
 test "no scenes take no days" { expect planned(8, []) == "" }
+
+// A scene of one eighth at each of these locations, all with the same cast.
+fn planned_at(target: Eighths, locations: Str, lists: [Str]) -> Text {
+  planned(target, locations.words().map(location => (location, "A", 1)), lists)
+}
+
+test "a list's scenes share a day, and the days stay in script order" {
+  expect planned_at(2, "A B C D E", ["4,2"]) == "1 3 | 2 4 | 5"
+  expect planned_at(2, "A B C D", ["4,1", "3,2"]) == "1 4 | 2 3"
+  expect planned_at(2, "A B A C D A", ["5,6"]) == "1 3 | 2 4 | 5 6"
+}
+
+test "lists that share a scene count as one" {
+  expect planned_at(4, "A B C D E F", ["1,6", "3,5", "5,6"]) == "1 3 5 6 | 2 4"
+}
+
+test "lists that are each on one day already change nothing" {
+  rows: [(Str, Str, Int); 3] = [("PIER", "A", 1), ("CAFE", "B", 1), ("ROOF", "A", 1)]
+  expect planned(3, rows, [each("1,2", "2,3", "1,2,3")]) == "1 3 2"
+}
+
+test "a list's day is filled by cast, and its strips are in script order" {
+  expect planned(3, [("A", "X", 1), ("B", "X Y", 1), ("C", "X", 1), ("D", "Z", 1)], ["4,1"])
+    == "1 3 4 | 2"
+}
+
+test "a list's day is filled from each of its own locations first" {
+  expect planned_at(3, "A B A A A C", ["1,6"]) == "1 3 6 | 4 5 2"
+  expect planned_at(3, "A B C C C C", ["1,5"]) == "1 3 5 | 2 4 6"
+}
+
+test "a location that fits in one day comes whole, with its strips together" {
+  expect planned_at(3, "A B C A", ["1,3"]) == "1 4 3 | 2"
+  expect planned_at(4, "A B C A D", ["1,3", "4,5"]) == "1 4 3 5 | 2"
+}
+
+test "a location that takes several days may be split anywhere" {
+  expect planned_at(2, "A A A", ["1,3"]) == "1 3 | 2"
+  expect planned_at(2, "A A A B B B", ["2,5"]) == "1 3 | 2 5 | 4 6"
+}
+
+// For each day that's too long: its length, its listed scenes and the locations that came whole.
+fn refused_at(target: Eighths, locations: Str, lists: [Str]) -> Text {
+  planned_at(target, locations, lists) catch Overfull(e) {
+    e.days
+      .map(long => "{long.length}: {(long.listed.map(s => s.number) + long.kept_whole).join(" ")}")
+      .join(" | ")
+  }
+}
+
+test "lists that can't fit in a day are refused" {
+  expect refused_at(2, "A B C D", ["3,2", "2,1"]) == "3: 1 2 3"
+  expect refused_at(2, "A A A B", ["1,2,3"]) == "3: 1 2 3"
+  expect refused_at(1, "A B C D", ["2,4", "1,3"]) == "2: 1 3 | 2: 2 4"
+  expect planned(8, [("BARN", "", 9), ("PIER", "", 1)], ["1,2"]) fails Overfull { .. }
+}
+
+test "a location that fits in one day isn't split to make room for a list" {
+  expect refused_at(2, "A B A", ["1,2"]) == "3: 1 2 A"
+  expect refused_at(3, "A B A C", ["1,2", "3,4"]) == "4: 1 2 3 4 A"
+}
 
 type Place = barn | pier | road
 type Actor = ann | bob | cy

@@ -4,6 +4,8 @@ import ./measurer { Scene }
 
 pub data SceneList { numbers: Set<Text> }
 
+pub fn SceneList.has(self, scene: Scene) -> Bool { @numbers.has(scene.number) }
+
 pub type BadList = malformed(Text) | not_on_board(Text)
 
 pub fn BadList.message(self) -> Text {
