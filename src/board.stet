@@ -8,34 +8,51 @@ import ./dating { DatedDay, Undatable }
 import ./lengths { Eighths }
 import ./measurer { Scene }
 import ./schedule { Day, speaks_in }
+import ./together { SceneList }
 
-pub fn strip_board(script: Breakdown, target: Eighths) -> Text {
-  claim result.line_list() == written_board(
-    script,
-    schedule.plan(script, target),
-    [],
-    target,
-    Columns.fitting(script.scenes),
-  )
-
-  // No scene goes missing, and nothing in a script can put an escape character on the board.
-  claim every scene in script.scenes {
-    result.line_list().has(written_strip(scene, Columns.fitting(script.scenes)))
+pub fn strip_board(script: Breakdown, target: Eighths, lists: [SceneList] = []) -> Text {
+  claim if schedule.plan_with(script, target, lists) returns days {
+    succeeds
+      and result.line_list()
+        == written_board(script, days, [], target, Columns.fitting(script.scenes))
+  } else {
+    fails
   }
 
-  claim every byte in result.bytes { byte == '\n' or byte >= ' ' and byte != 127 }
+  // No scene goes missing, and nothing in a script can put an escape character on the board.
+  claim if succeeds {
+    every scene in script.scenes {
+      result.line_list().has(written_strip(scene, Columns.fitting(script.scenes)))
+    }
+  }
 
-  text_of(board_lines(script, schedule.plan(script, target), [], target))
+  claim if succeeds {
+    every byte in result.bytes { byte == '\n' or byte >= ' ' and byte != 127 }
+  }
+
+  text_of(board_lines(script, schedule.plan_with(script, target, lists), [], target))
 }
 
 // The same days in date order, with what the calendar adds below them.
-pub fn dated_board(script: Breakdown, target: Eighths, calendar: Calendar) -> Text {
-  claim if dating.timetable(schedule.plan(script, target), calendar) returns timetable {
-    succeeds and result.line_list() == written_dated_board(script, timetable, target, calendar)
+pub fn dated_board(
+  script: Breakdown,
+  target: Eighths,
+  calendar: Calendar,
+  lists: [SceneList] = [],
+) -> Text {
+  claim if schedule.plan_with(script, target, lists) returns days {
+    if dating.timetable(days, calendar) returns timetable {
+      succeeds and result.line_list() == written_dated_board(script, timetable, target, calendar)
+    } else {
+      fails Undatable(_)
+    }
+  } else {
+    fails
   }
 
   claim if fails Undatable(undatable) {
-    dating.is_first_undatable(calendar, schedule.plan(script, target), undatable)
+    schedule.plan_with(script, target, lists) returns days
+      and dating.is_first_undatable(calendar, days, undatable)
   }
 
   claim if succeeds {
@@ -48,7 +65,7 @@ pub fn dated_board(script: Breakdown, target: Eighths, calendar: Calendar) -> Te
     every byte in result.bytes { byte == '\n' or byte >= ' ' and byte != 127 }
   }
 
-  planned = schedule.plan(script, target)
+  planned = schedule.plan_with(script, target, lists)
   timetable = dating.timetable(planned, calendar)
   days = timetable.map(dated => dated.day)
   dates = timetable.map(dated => dated.date)

@@ -1,4 +1,4 @@
-// eighths SCRIPT [--target PAGES] [--calendar FILE]
+// eighths SCRIPT [--target PAGES] [--calendar FILE] [--together LIST]...
 //
 // Has the Python measurer count a script's eighths, checks the counts, and prints a strip board.
 import cli
@@ -9,16 +9,22 @@ import ./calendar_file { BadCalendar }
 import ./dating { Undatable }
 import ./lengths { Eighths }
 import ./measurer { Measurer, PageTotal, Scene, Script }
+import ./schedule { LongDay, Overfull }
+import ./together { BadList }
 
 // Measures a screenplay's scenes in eighths of a page, and prints a strip board of shooting days.
 data Options {
   script: cli.File,  // a screenplay in plain text (Fountain)
   target: Target = Target { length: 5 * lengths.eighths_per_page },  // pages to shoot in a day
   calendar: cli.File?,  // the shoot's dates, and when actors and locations can be had
+  together: List<cli.AnyText>,  // scenes to shoot on one day, such as 3,12A
 }
 
 Options is cli.Cli {
-  script as "SCRIPT", target as "-t --target PAGES", calendar as "-c --calendar FILE"
+  script as "SCRIPT",
+  target as "-t --target PAGES",
+  calendar as "-c --calendar FILE",
+  together as "--together LIST"
 }
 
 data Target { length: Eighths }
@@ -53,9 +59,11 @@ fn run(options: Options) {
       and (last Measurer.page_total returned total and total == page_total)
   }
 
-  // It prints the board for the accepted counts and the user's target, and nothing else.
-  claim before board.strip_board(accepted, target) {
+  // It prints the board for the accepted counts and the user's target and lists, and nothing else.
+  claim before together.parse_all(texts) { texts == options.together.map(list => list.text()) }
+  claim before board.strip_board(accepted, target, lists) {
     target == options.target.length
+      and (last together.parse_all returned chosen and identical(chosen, lists))
       and (last Breakdown.accept returned checked and checked == accepted)
   }
 
@@ -65,8 +73,9 @@ fn run(options: Options) {
       and (last Breakdown.accept returned checked and checked.scenes == scenes)
   }
 
-  claim before board.dated_board(accepted, target, calendar) {
+  claim before board.dated_board(accepted, target, calendar, lists) {
     target == options.target.length
+      and (last together.parse_all returned chosen and identical(chosen, lists))
       and (last Breakdown.accept returned checked and checked == accepted)
       and (last calendar_file.parse returned given and identical(given, calendar))
   }
@@ -105,17 +114,19 @@ fn run(options: Options) {
   claim io.print_error.calls.size <= 1
   claim never uses Stderr except [io.print_error]
 
+  lists = together.parse_all(options.together.map(list => list.text()))
   text = io.read_text(options.script.path())
   script = Script.parse(text)
   accepted = Breakdown.accept(script.scenes(), script.page_total())
   warned = warnings(accepted)
   if not warned.is_empty() { io.print_error(warned.join("\n")) }
 
+  together.check_numbers(lists, accepted.scenes)
   output = if options.calendar is some(file) {
     calendar = calendar_file.parse(io.read_text(file.path()), accepted.scenes)
-    board.dated_board(accepted, options.target.length, calendar)
+    board.dated_board(accepted, options.target.length, calendar, lists)
   } else {
-    board.strip_board(accepted, options.target.length)
+    board.strip_board(accepted, options.target.length, lists)
   }
 
   io.write_stdout(output) catch e { fail OutputLost { cause: e } }
@@ -197,6 +208,24 @@ fn no_date_message(undatable: Undatable) -> Text {
   text
 }
 
+fn overfull_message(overfull: Overfull) -> Text {
+  overfull.days.map(day => long_day_message(day, overfull.target)).join("\neighths: ")
+}
+
+fn long_day_message(day: LongDay, target: Eighths) -> Text {
+  var text = "these scenes can't be shot together, since their day would be "
+    + "{lengths.format(day.length)}, which is over the target of {lengths.format(target)}"
+
+  if not day.kept_whole.is_empty() {
+    text.add(". That includes every scene at {day.kept_whole.join(" and at ")}, ")
+    text.add("as a location that fits in one day is never split")
+  }
+
+  text.add(":")
+  for scene in day.listed { text.add("\n  scene {scene.number}, {scene.heading}") }
+  text
+}
+
 fn stop(exit_code: u8, message: Str) -> u8 {
   io.print_error("eighths: {message}")
   exit_code
@@ -211,10 +240,12 @@ fn main() -> u8 {
   claim after cli.read<Options>(_, _, _, _, _) returned _ { run called }
   claim if run called { (result == 0) == (run returned _) }
 
-  // Accepted counts get a board, unless a calendar can't be read or no order fits it. Refused ones
-  // get their explanation.
+  // Accepted counts get a board, unless a list is wrong or can't fit in a day, or a calendar can't
+  // be read or no order fits it. Refused ones get their explanation.
   claim after Breakdown.accept(_, _) returned _ {
     io.write_stdout called
+      or together.check_numbers failed _
+      or board.strip_board failed _
       or io.read_text failed _
       or calendar_file.parse failed _
       or board.dated_board failed _
@@ -224,7 +255,7 @@ fn main() -> u8 {
     any io.print_error(message) returned _ { message == "eighths: ".bytes + explanation(refusal) }
   }
 
-  claim after board.dated_board(_, _, _) failed Undatable(undatable) {
+  claim after board.dated_board(_, _, _, _) failed Undatable(undatable) {
     any io.print_error(message) returned _ {
       message == "eighths: ".bytes + no_date_message(undatable)
     }
@@ -236,6 +267,8 @@ fn main() -> u8 {
       Refusal(refusal) => stop(1, explanation(refusal))
       measurer.Unmeasurable(e) => stop(1, e.reason)
       Undatable(e) => stop(1, no_date_message(e))
+      Overfull(e) => stop(1, overfull_message(e))
+      BadList(e) => stop(2, e.message())
       BadCalendar(e) => stop(2, e.message())
       io.Error(e) => stop(2, "{e}")
       OutputLost(e) => stop(3, "the board is incomplete: {e.cause}")

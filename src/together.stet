@@ -16,6 +16,8 @@ pub fn BadList.message(self) -> Text {
   }
 }
 
+pub fn parse_all(texts: [Text]) -> List<SceneList> { texts.map(text => parse(text)) }
+
 pub fn parse(text: Str) -> SceneList {
   var numbers = Set<Text>()
   for item in text.split(',') {
