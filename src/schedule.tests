@@ -142,3 +142,73 @@ test "any script gets a sound and compact plan" (
     }
   }
 }
+
+type Tiny = Int where 1 <= it <= 3
+type TinyTarget = Int where 2 <= it <= 9
+type SceneNumber = Int where 1 <= it <= 6
+
+// Every way to divide this many scenes among days, as each scene's day.
+fn all_ways(scenes: Size) -> List<List<Int>> {
+  var ways: List<List<Int>> = [[]]
+  for _ in 0..scenes {
+    ways = ways.flat_map(way => List.filled_by((way.max() else -1) + 2, day => way + [day]))
+  }
+
+  ways
+}
+
+fn way_of(days: [Day]) -> List<Int> {
+  var way = List.filled(days.sum(day => day.scenes.size), 0)
+  for index, day in days {
+    for scene in day.scenes { way[scene.index] = index }
+  }
+
+  way
+}
+
+// Whether a way keeps to the target, the lists and the rule against splitting a location.
+fn is_allowed(way: [Int], scenes: [Scene], target: Int, lists: [List<Int>]) -> Bool {
+  for _, day in scenes.group_by(scene => way[scene.index]) {
+    if day.size > 1 and day.sum(scene => scene.eighths) > target { return false }
+  }
+
+  for _, there in scenes.group_by(scene => scene.location) {
+    is_split = there.any(scene => way[scene.index] != way[there[0].index])
+    if is_split and there.sum(scene => scene.eighths) <= target { return false }
+  }
+
+  lists.all(list => list.all(number => way[number - 1] == way[list[0] - 1]))
+}
+
+test "lists get a sound plan if any way allows them, and the usual one if that does" (
+  rows: [(Place, Actor, Tiny); 6],
+  target: TinyTarget,
+  drawn: [(SceneNumber, SceneNumber, SceneNumber?)?; 3],
+) {
+  script = script_of(rows.map(((place, actor, eighths)) => (place.name, actor.name, Int(eighths))))
+  numbers = drawn
+    .filter_map(list => list)
+    .map(((first, second, third)) => Set.of([Int(first), second, third else first]).keys())
+    .filter(list => list.size > 1)
+
+  lists = numbers.map(list => together.parse(list.map(number => "{number}").join(",")))
+  if not all_ways(6).any(way => is_allowed(way, script.scenes, target, numbers)) {
+    expect plan_with(script, target, lists) fails Overfull { .. }
+    return
+  }
+
+  days = plan_with(script, target, lists)
+  expect days.flat_map(day => day.scenes).sorted_by(scene => scene.index) == script.scenes
+  expect is_allowed(way_of(days), script.scenes, target, numbers)
+  for index, day in days {
+    expect days[..index].all(earlier => earlier.total + day.total > target)
+    locations = day.scenes.map(scene => scene.location)
+    expect locations.chunks_by(location => location).size == Set.of(locations).size
+  }
+
+  usual = plan(script, target)
+  if is_allowed(way_of(usual), script.scenes, target, numbers) { expect days == usual }
+
+  // The order of the lists doesn't matter.
+  expect plan_with(script, target, lists.reversed()) == days
+}
