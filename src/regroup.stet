@@ -9,6 +9,23 @@ pub data LongDay { length: Eighths, listed: List<Scene>, kept_whole: List<Text> 
 
 // The usual plan, unless that splits a list.
 pub fn plan_with(script: Breakdown, target: Eighths, lists: [SceneList]) -> List<Day> {
+  // Each list is on one day, and the usual plan's rules all still hold.
+  claim if succeeds { is_sound(result, script, target, lists) }
+  claim if succeeds {
+    every scene in script.scenes { times_shot(result, scene) == 1 }
+  }
+
+  claim if succeeds {
+    length_of(result) == script.scenes.sum(scene => scene.eighths)
+  }
+
+  claim if succeeds { is_compact(result, target) }
+
+  // If the usual plan has each list on one day, as it does when there are none, nothing changes.
+  claim if plan(script, target) returns usual and lists.all(list => days_with(usual, list) <= 1) {
+    succeeds and identical(result, usual)
+  }
+
   usual = plan(script, target)
   if lists.all(list => usual.count(day => day.holds(list)) <= 1) { return usual }
   regroup(script, target, lists)
@@ -16,11 +33,24 @@ pub fn plan_with(script: Breakdown, target: Eighths, lists: [SceneList]) -> List
 
 // Plans as usual, but joins each list's scenes before their locations are divided into days.
 fn regroup(script: Breakdown, target: Eighths, lists: [SceneList]) -> List<Day> {
+  claim if succeeds { is_sound(result, script, target, lists) }
+  claim if succeeds {
+    length_of(result) == script.scenes.sum(scene => scene.eighths)
+  }
+
+  claim if succeeds { is_compact(result, target) }
+
   listed = SceneList { numbers: Set.of(lists.flat_map(list => list.numbers.keys())) }
   loose = long_locations(script, target, listed)
 
   var parts = days_by_location(script, target, loose)
-  for list in lists { join(edit parts, list) }
+  spec before = parts
+  for index, list in lists {
+    invariant splits_nothing(parts, before)
+    invariant every done in lists[..index] { days_with(parts, done) <= 1 }
+
+    join(edit parts, list)
+  }
 
   too_long = parts.filter(part => part.total > target and part.scenes.size > 1)
   if not too_long.is_empty() {
@@ -29,24 +59,49 @@ fn regroup(script: Breakdown, target: Eighths, lists: [SceneList]) -> List<Day> 
     fail Overfull { days, target }
   }
 
+  var days = fill_days(parts, loose, target)
+  order_strips(edit days, listed)
+  days
+}
+
+// Packs the parts at each of the loose locations, and then joins those that are short enough.
+fn fill_days(take parts: List<Day>, loose: Set<Text>, target: Eighths) -> List<Day> {
+  proved require every part in parts { keeps_to(part, target) }
+  claim splits_nothing(result, old parts)
+  claim every day in result { keeps_to(day, target) }
+  claim is_compact(result, target)
+
   for location in loose {
+    invariant splits_nothing(parts, old parts)
+    invariant every part in parts { keeps_to(part, target) }
+
     here = take_out(edit parts, scene => scene.location == location)
     parts.append(pack(here, target))
   }
 
   order = ScriptOrder.of(parts.map(part => part.opening()))
+  spec unsorted = parts
   parts.sort_by(part => order.key(part.opening()))
+  proof reordering_splits_nothing(parts, unsorted)
+  pack(parts, target)
+}
 
-  var days = pack(parts, target)
+fn order_strips(edit days: List<Day>, listed: SceneList) {
+  claim splits_nothing(days, old days)
+  claim days.size == (old days).size
+  claim every index, day in days {
+    day.total == (old days)[index].total and day.scenes.size == (old days)[index].scenes.size
+  }
+
   for edit day in days {
     if day.holds(listed) { day.sort_strips() }
   }
-
-  days
 }
 
 // The listed scenes' locations that don't fit in one day, in script order.
 fn long_locations(script: Breakdown, target: Eighths, listed: SceneList) -> Set<Text> {
+  claim every location in result { length_at(script.scenes, location) > target }
+
   var long = Set<Text>()
   for location, scenes in script.scenes.group_by(scene => scene.location) {
     if scenes.any(scene => listed.has(scene)) and scenes.sum(scene => scene.eighths) > target {
@@ -59,19 +114,59 @@ fn long_locations(script: Breakdown, target: Eighths, listed: SceneList) -> Set<
 
 // Makes one part of all those that have a scene of this list, however long that is.
 fn join(edit parts: List<Day>, list: SceneList) {
-  var held = take_out(edit parts, scene => list.has(scene))
+  claim splits_nothing(parts, old parts)
+  claim days_with(parts, list) <= 1
+
+  held = take_out(edit parts, scene => list.has(scene))
   if held.is_empty() { return }
 
-  var day = held.remove(0)
-  for part in held { day.add(part) }
+  day = joined(held)
+  prove days_with(parts, list) == 0
+  prove splits_nothing(parts + [day], parts + held)
   parts.push(day)
+}
+
+fn joined(parts: [Day]) -> Day {
+  require parts.size > 0
+  claim splits_nothing([result], parts)
+  claim every scene in result.scenes {
+    any part in parts { part.scenes.has(scene) }
+  }
+
+  var day = parts[0]
+  for index in 1..parts.size {
+    invariant day.total == length_of(parts[..index])
+    invariant every scene: Scene {
+      day.scenes.count_of(scene) == times_shot(parts[..index], scene)
+    }
+
+    invariant every scene in day.scenes {
+      any part in parts { part.scenes.has(scene) }
+    }
+
+    day.add(parts[index])
+  }
+
+  day
 }
 
 // Removes the parts that have such a scene, and returns them in script order.
 fn take_out(edit parts: List<Day>, is_wanted: fn(Scene) -> Bool) -> List<Day> {
-  taken = parts.filter(part => part.scenes.any(is_wanted))
+  claim splits_nothing(parts + result, old parts)
+  claim every part in parts { (old parts).has(part) and not part.scenes.any(is_wanted) }
+  claim every part in result { (old parts).has(part) and part.scenes.any(is_wanted) }
+
+  spec before = parts
+  taken = parts.filter(part => part.scenes.any(is_wanted)).sorted_by(part => part.opening().index)
   parts.retain(part => not part.scenes.any(is_wanted))
-  taken.sorted_by(part => part.opening().index)
+  proof permutation_partition(
+    before,
+    part => not part.scenes.any(is_wanted),
+    part => part.scenes.any(is_wanted),
+  )
+
+  proof reordering_splits_nothing(parts + taken, before)
+  taken
 }
 
 fn Day.holds(self, list: SceneList) -> Bool { @scenes.any(scene => list.has(scene)) }
@@ -80,6 +175,8 @@ fn Day.holds(self, list: SceneList) -> Bool { @scenes.any(scene => list.has(scen
 fn Day.opening(self) -> read Scene { @scenes[0] }
 
 fn Day.sort_strips(edit self) {
+  claim is_permutation(@scenes, old @scenes)
+
   order = ScriptOrder.of(@scenes)
   @scenes.sort_by(scene => order.key(scene))
 }
@@ -110,4 +207,28 @@ fn ScriptOrder.of(scenes: [Scene]) -> ScriptOrder {
 fn ScriptOrder.key(self, scene: Scene) -> (Size, Size) {
   first = @first_at.get(scene.location) else panic("the order was made from this scene")
   (first, scene.index)
+}
+
+// What the claims mean, from here on.
+
+pub spec fn is_sound(days: [Day], script: Breakdown, target: Int, lists: [SceneList]) -> Bool {
+  (every scene: Scene { times_shot(days, scene) == script.scenes.count_of(scene) })
+    and (every day in days { keeps_to(day, target) })
+    and (every list in lists { days_with(days, list) <= 1 })
+    and every location: Text {
+      if length_at(script.scenes, location) <= target { days_at(days, location) <= 1 }
+    }
+}
+
+// They're the same scenes, and no location or list is spread over more days than it was.
+spec fn splits_nothing(days: [Day], before: [Day]) -> Bool {
+  length_of(days) == length_of(before)
+    and (every scene: Scene { times_shot(days, scene) == times_shot(before, scene) })
+    and (every location: Text { days_at(days, location) <= days_at(before, location) })
+    and every list: SceneList { days_with(days, list) <= days_with(before, list) }
+}
+
+proof fn reordering_splits_nothing(days: [Day], before: [Day]) {
+  require is_permutation(days, before)
+  claim splits_nothing(days, before)
 }

@@ -106,6 +106,11 @@ pub spec fn days_at(days: [Day], location: Text) -> Int {
   days.count(day => day.scenes.any(scene => scene.location == location))
 }
 
+// How many of the days have a scene of this list.
+pub spec fn days_with(days: [Day], list: SceneList) -> Int {
+  days.count(day => day.scenes.any(scene => list.numbers.has(scene.number)))
+}
+
 pub spec fn length_at(scenes: [Scene], location: Text) -> Int {
   scenes.filter(scene => scene.location == location).sum(scene => scene.eighths)
 }
@@ -126,6 +131,7 @@ fn pack(take waiting: List<Day>, target: Eighths) -> List<Day> {
   claim every scene: Scene { times_shot(result, scene) == times_shot(old waiting, scene) }
   claim every day in result { keeps_to(day, target) }
   claim every location: Text { days_at(result, location) <= days_at(old waiting, location) }
+  claim every list: SceneList { days_with(result, list) <= days_with(old waiting, list) }
   claim length_of(result) == length_of(old waiting)
   claim if length_of(old waiting) <= target { result.size <= 1 }
   claim is_compact(result, target)
@@ -134,6 +140,10 @@ fn pack(take waiting: List<Day>, target: Eighths) -> List<Day> {
   while not waiting.is_empty() {
     invariant every location: Text {
       days_at(days, location) + days_at(waiting, location) <= days_at(old waiting, location)
+    }
+
+    invariant every list: SceneList {
+      days_with(days, list) + days_with(waiting, list) <= days_with(old waiting, list)
     }
 
     invariant length_of(days) + length_of(waiting) == length_of(old waiting)
@@ -156,6 +166,11 @@ fn pack(take waiting: List<Day>, target: Eighths) -> List<Day> {
       invariant every location: Text {
         days_at(days, location) + days_at([day], location) + days_at(waiting, location)
           <= days_at(old waiting, location)
+      }
+
+      invariant every list: SceneList {
+        days_with(days, list) + days_with([day], list) + days_with(waiting, list)
+          <= days_with(old waiting, list)
       }
 
       invariant length_of(days) + day.total + length_of(waiting) == length_of(old waiting)
