@@ -61,6 +61,12 @@ fn run(options: Options) {
 
   // It prints the board for the accepted counts and the user's target and lists, and nothing else.
   claim before together.parse_all(texts) { texts == options.together.map(list => list.text()) }
+  claim before together.check_numbers(lists, scenes) {
+    (last together.parse_all returned chosen and identical(chosen, lists))
+      and (last Breakdown.accept returned checked and checked.scenes == scenes)
+  }
+
+  claim before io.write_stdout(_) { together.check_numbers returned _ }
   claim before board.strip_board(accepted, target, lists) {
     target == options.target.length
       and (last together.parse_all returned chosen and identical(chosen, lists))
@@ -213,6 +219,10 @@ fn overfull_message(overfull: Overfull) -> Text {
 }
 
 fn long_day_message(day: LongDay, target: Eighths) -> Text {
+  claim every scene in day.listed {
+    result.contains("\n  scene ".bytes + scene.number + ", " + scene.heading)
+  }
+
   var text = "these scenes can't be shot together, since their day would be "
     + "{lengths.format(day.length)}, which is over the target of {lengths.format(target)}"
 

@@ -26,6 +26,11 @@ pub fn plan_with(script: Breakdown, target: Eighths, lists: [SceneList]) -> List
     succeeds and identical(result, usual)
   }
 
+  // The lists are only refused if no plan at all could keep to the rules.
+  claim every rival: List<Day> {
+    if is_sound(rival, script, target, lists) { succeeds }
+  }
+
   usual = plan(script, target)
   if lists.all(list => usual.count(day => day.holds(list)) <= 1) { return usual }
   regroup(script, target, lists)
@@ -39,21 +44,43 @@ fn regroup(script: Breakdown, target: Eighths, lists: [SceneList]) -> List<Day> 
   }
 
   claim if succeeds { is_compact(result, target) }
+  claim every rival: List<Day> {
+    if is_sound(rival, script, target, lists) { succeeds }
+  }
 
   listed = SceneList { numbers: Set.of(lists.flat_map(list => list.numbers.keys())) }
   loose = long_locations(script, target, listed)
 
   var parts = days_by_location(script, target, loose)
   spec before = parts
+  prove every list in lists {
+    every scene: Scene {
+      if list.numbers.has(scene.number) { listed.numbers.has(scene.number) }
+    }
+  }
+
+  prove every part in parts { is_accounted_for(part, script, target, lists) } by {
+    in_script(parts, part, script)
+    if part.scenes.size == 1 or length_at(script.scenes, part.scenes[0].location) <= target {
+      location_is_forced(part, script, target, lists)
+    }
+  }
+
   for index, list in lists {
+    invariant every part in parts { is_accounted_for(part, script, target, lists) }
     invariant splits_nothing(parts, before)
     invariant every done in lists[..index] { days_with(parts, done) <= 1 }
 
+    spec apart = parts
     join(edit parts, list)
+    prove every part in parts { is_accounted_for(part, script, target, lists) } by {
+      if not apart.has(part) { joining_is_forced(part, apart, list, script, target, lists) }
+    }
   }
 
   too_long = parts.filter(part => part.total > target and part.scenes.size > 1)
   if not too_long.is_empty() {
+    proof no_plan_holds(too_long[0], parts, script, target, lists)
     days =
       too_long.sorted_by(part => part.opening().index).map(part => part.long_day(listed, loose))
     fail Overfull { days, target }
@@ -102,8 +129,22 @@ fn order_strips(edit days: List<Day>, listed: SceneList) {
 fn long_locations(script: Breakdown, target: Eighths, listed: SceneList) -> Set<Text> {
   claim every location in result { length_at(script.scenes, location) > target }
 
+  claim every scene in script.scenes {
+    if listed.numbers.has(scene.number) and length_at(script.scenes, scene.location) > target {
+      result.has(scene.location)
+    }
+  }
+
+  by_location = script.scenes.group_by(scene => scene.location)
   var long = Set<Text>()
-  for location, scenes in script.scenes.group_by(scene => scene.location) {
+  for location, scenes in by_location {
+    invariant every scene in script.scenes {
+      if listed.numbers.has(scene.number) and length_at(script.scenes, scene.location) > target {
+        _rest.has(scene.location) or long.has(scene.location)
+      }
+    }
+
+    prove scenes.sum(scene => scene.eighths) == length_at(script.scenes, location)
     if scenes.any(scene => listed.has(scene)) and scenes.sum(scene => scene.eighths) > target {
       long.add(location)
     }
@@ -116,6 +157,9 @@ fn long_locations(script: Breakdown, target: Eighths, listed: SceneList) -> Set<
 fn join(edit parts: List<Day>, list: SceneList) {
   claim splits_nothing(parts, old parts)
   claim days_with(parts, list) <= 1
+  claim every part in parts {
+    (old parts).has(part) or is_joined_from(part, old parts, list)
+  }
 
   held = take_out(edit parts, scene => list.has(scene))
   if held.is_empty() { return }
@@ -209,8 +253,7 @@ fn ScriptOrder.key(self, scene: Scene) -> (Size, Size) {
   (first, scene.index)
 }
 
-// What the claims mean, from here on.
-
+// Each scene is shot once, no day is too long, and no list or small location is split.
 pub spec fn is_sound(days: [Day], script: Breakdown, target: Int, lists: [SceneList]) -> Bool {
   (every scene: Scene { times_shot(days, scene) == script.scenes.count_of(scene) })
     and (every day in days { keeps_to(day, target) })
@@ -218,17 +261,4 @@ pub spec fn is_sound(days: [Day], script: Breakdown, target: Int, lists: [SceneL
     and every location: Text {
       if length_at(script.scenes, location) <= target { days_at(days, location) <= 1 }
     }
-}
-
-// They're the same scenes, and no location or list is spread over more days than it was.
-spec fn splits_nothing(days: [Day], before: [Day]) -> Bool {
-  length_of(days) == length_of(before)
-    and (every scene: Scene { times_shot(days, scene) == times_shot(before, scene) })
-    and (every location: Text { days_at(days, location) <= days_at(before, location) })
-    and every list: SceneList { days_with(days, list) <= days_with(before, list) }
-}
-
-proof fn reordering_splits_nothing(days: [Day], before: [Day]) {
-  require is_permutation(days, before)
-  claim splits_nothing(days, before)
 }

@@ -1,5 +1,5 @@
 // Groups scenes into shooting days.
-part regroup
+part regroup, regroup_proofs
 
 import ./breakdown { Breakdown }
 import ./lengths { Eighths }
@@ -46,6 +46,8 @@ fn days_by_location(script: Breakdown, target: Eighths, loose: Set<Text>) -> Lis
     if length_at(script.scenes, location) <= target { days_at(result, location) <= 1 }
   }
 
+  claim every day in result { is_at_one_location(day, loose) }
+
   by_location = script.scenes.group_by(scene => scene.location)
   proof sum_by_groups(script.scenes, scene => scene.location, by_location, scene => scene.eighths)
 
@@ -68,12 +70,20 @@ fn days_by_location(script: Breakdown, target: Eighths, loose: Set<Text>) -> Lis
         + _rest.entry_list().sum(group => group.value.sum(scene => scene.eighths))
       == script.scenes.sum(scene => scene.eighths)
 
+    invariant every day in days { is_at_one_location(day, loose) }
+
     singles = day_for_each(scenes)
     packed = if loose.has(place) { singles } else { pack(singles, target) }
     prove scenes.sum(scene => scene.eighths) == length_at(script.scenes, place)
     prove every location: Text { location == place or days_at(packed, location) == 0 }
     prove if length_at(script.scenes, place) <= target { days_at(packed, place) <= 1 }
     prove days_at(days, place) == 0
+    prove every day in packed {
+      every scene in day.scenes { scene.location == place }
+    } by {
+      prove days_at(packed, scene.location) > 0
+    }
+
     days.append(packed)
   }
 
@@ -120,6 +130,13 @@ pub spec fn length_of(days: [Day]) -> Int { days.sum(day => day.total) }
 pub spec fn is_compact(days: [Day], target: Int) -> Bool {
   every later in 0..days.size {
     every earlier in 0..later { days[earlier].total + days[later].total > target }
+  }
+}
+
+spec fn is_at_one_location(day: Day, loose: Set<Text>) -> Bool {
+  every scene in day.scenes {
+    scene.location == day.scenes[0].location
+      and (day.scenes.size == 1 or not loose.has(scene.location))
   }
 }
 

@@ -194,6 +194,17 @@ test "lists get a sound plan if any way allows them, and the usual one if that d
   lists = numbers.map(list => together.parse(list.map(number => "{number}").join(",")))
   if not all_ways(6).any(way => is_allowed(way, script.scenes, target, numbers)) {
     expect plan_with(script, target, lists) fails Overfull { .. }
+    _ = plan_with(script, target, lists) catch overfull {
+      // Each day that's named has whole lists, which can't be done even without the others.
+      expect not overfull.days.is_empty()
+      for day in overfull.days {
+        named = day.listed.map(scene => Int(scene.index) + 1)
+        own = numbers.filter(list => list.any(number => named.has(number)))
+        expect named == Set.of(own.flatten()).keys().sorted()
+        expect not all_ways(6).any(way => is_allowed(way, script.scenes, target, own))
+      }
+    }
+
     return
   }
 
