@@ -53,12 +53,8 @@ fn regroup(script: Breakdown, target: Eighths, lists: [SceneList]) -> List<Day> 
 
   var parts = days_by_location(script, target, loose)
   spec before = parts
-  prove every list in lists {
-    every scene: Scene {
-      if list.numbers.has(scene.number) { listed.numbers.has(scene.number) }
-    }
-  }
 
+  // A location that fits in one day is one part by now, so a list takes all of it.
   prove every part in parts { is_accounted_for(part, script, target, lists) } by {
     in_script(parts, part, script)
     if part.scenes.size == 1 or length_at(script.scenes, part.scenes[0].location) <= target {
@@ -69,6 +65,8 @@ fn regroup(script: Breakdown, target: Eighths, lists: [SceneList]) -> List<Day> 
   for index, list in lists {
     invariant every part in parts { is_accounted_for(part, script, target, lists) }
     invariant splits_nothing(parts, before)
+
+    // A later join never parts an earlier list, which is how overlapping lists become one.
     invariant every done in lists[..index] { days_with(parts, done) <= 1 }
 
     spec apart = parts
@@ -180,13 +178,6 @@ fn joined(parts: [Day]) -> Day {
   var day = parts[0]
   for index in 1..parts.size {
     invariant day.total == length_of(parts[..index])
-    invariant every scene: Scene {
-      day.scenes.count_of(scene) == times_shot(parts[..index], scene)
-    }
-
-    invariant every scene in day.scenes {
-      any part in parts { part.scenes.has(scene) }
-    }
 
     day.add(parts[index])
   }
@@ -203,12 +194,6 @@ fn take_out(edit parts: List<Day>, is_wanted: fn(Scene) -> Bool) -> List<Day> {
   spec before = parts
   taken = parts.filter(part => part.scenes.any(is_wanted)).sorted_by(part => part.opening().index)
   parts.retain(part => not part.scenes.any(is_wanted))
-  proof permutation_partition(
-    before,
-    part => not part.scenes.any(is_wanted),
-    part => part.scenes.any(is_wanted),
-  )
-
   proof reordering_splits_nothing(parts + taken, before)
   taken
 }

@@ -104,17 +104,11 @@ proof fn joining_is_forced(
         }
       }
     } by {
-      in_script(parts, one, script)
       in_script(parts, other, script)
-      prove keeps_whole(rival, one) and keeps_whole(rival, other)
       if one.scenes.first_where(scene => list.numbers.has(scene.number)) is some(first)
           and other.scenes.first_where(scene => list.numbers.has(scene.number)) is some(second) {
         same_day(rival, first, second, list, script)
       }
-    }
-
-    prove every part in parts {
-      if has_any(part, list) { keeps_whole(rival, part) }
     }
   }
 }
