@@ -51,3 +51,62 @@ I saw each of these. They look deliberate, but could hurt a user.
 - **A missed heading or speaker gets no warning.** `INT: HOUSE - DAY`, `I./E. CAR - DAY` and `12 INT. HOUSE - DAY 12` become part of the scene above. `.The Roof` and `@Mara` do nothing right below a line of text, though README.md says that those marks overrule a guess.
 - **Some names are divided wrongly.** `MR. AND MRS. SMITH` casts MR. and MRS. SMITH, and `COP #1 & #2` casts COP #1 and #2.
 - **A calendar can be refused though the scenes could be shot.** examples/last-ferry.fountain is one day at the default target. So with TOM `only Mon` and IDA `only Tue` there's no board, though they share no scene.
+
+## 2027-01-07, second review, at f4ec93e
+Five more small bugs, all in reading a script, and each with exit 0 and no warning. I found none in the counts' check, the lists or the dates. The code hasn't changed since the review above, so its three bugs are still open.
+
+### What I tried
+- About 1,000 random scripts of up to 45 scenes with calendars, some with a list too, against a separate model: every date, idle dates, the day out of days, and the day that a refusal names. The calendars mixed case, line endings, spacing, apostrophes and accents, and crossed a new year, a leap day and 1970. All agreed.
+- About 3,000 names from across Unicode, typed back into a calendar. All were accepted. Shoots in the years 0000, 2100 and 9999 were right too.
+- About 120 headings, speakers and speeches in which two rules meet, given straight to the measurer. I ran each case below through the built program.
+- CR and CRLF scripts, UTF-16, Latin-1, escapes in messages, closed input, an empty or hostile Python environment, and the program run through a link.
+- Size: 3,999 chained lists take 4 s, and 2,000 actors' calendar lines of 100 dates each take 2 s. Tens of thousands of unclosed notes, cuts, stars or parentheses take under 1 s. The slowest was a picture pasted in as one 4 MB word, at 13 s.
+
+### Bugs
+Each script starts with `EXT. PIER - DAY` and a blank line. In bugs 1, 3 and 4, the speaker's line has `Hello.` below it.
+
+**1. A name after a parenthesis is dropped.** The speaker's line is `MARA (V.O.), TOM (O.S.)`.
+
+- Right: TOM is in the cast, by rule 7, as he is with `MARA (V.O.), TOM AND IDA`. If a comma alone doesn't divide names, the strip should at least show `MARA, TOM`, as it does without the parentheses. NOTES.md doesn't say that a name ends at a parenthesis.
+- Got: `Cast: MARA`. With TOM in a second scene, `--target 1/8` and `actor TOM: not Mon`, the PIER was shot on a Monday, and his day out of days left it out.
+- Likewise, `COP (FEMALE) #1` and `COP (MALE) #2` become one actor, COP.
+
+**2. A page break, a section or a cut loses the speech below it, if one line of capitals is above it.**
+
+    SILENCE.
+    ===
+    MARA
+    Hello.
+
+- Right: `Cast: MARA`, as with a blank line for the `===`, or with `Silence.` above it. NOTES.md says that each of those "will do for the blank line above a heading or a speech", with no exception.
+- Got: `Cast: SILENCE.`, and MARA isn't called. It's the same with `# Act Two`, or a cut of two lines.
+- The text could also be a speaker with a shouted first line, so the owner may prefer to change NOTES.md.
+
+**3. V.O. or O.S. is cast as an actor, or stays in the name.** NOTES.md says that it's no part of a name, "nor is a comma before it, or a second one".
+
+| Speaker's line | Right | Got |
+|-|-|-|
+| `MARA, V.O. AND TOM` | MARA and TOM | MARA, TOM and an actor called V.O. |
+| `MARA V.O. / O.S.` | MARA | MARA and an actor called O.S. |
+| `MARA V.O., O.S.` | MARA | an actor called MARA V.O., and no MARA |
+
+**4. A speaker's line that starts with a parenthesis casts nobody.** The line is `(YOUNG) MARA`.
+
+- Right: `Cast: MARA`. NOTES.md says that a speaker's line "is all in capitals apart from what's in parentheses".
+- Got: no cast.
+
+**5. Two lines of two spaces end a speech.** Type `MARA`, `Hi.`, two lines that each hold exactly two spaces, and `word` 400 times on one line.
+
+- Right: about 1 1/4 pages, which is what one such line gives. NOTES.md says that it keeps a speech going "unless a heading or another speech is next".
+- Got: 3/4, as if the rest of the speech were action.
+- One such line between `MARA` and `Hello.` also ends the speech, and then nobody is cast.
+
+### For the owner to decide
+I saw each of these. They look deliberate, or are outside what README.md asks for, but could hurt a user.
+- **The calendar doesn't cover an actor who is silent in a scene.** With `actor TOM: not Mon`, a scene that's just "Tom drowns." is shot on a Monday, and isn't in his day out of days. README.md's part on calendars doesn't warn of this.
+- **A plan that's longer than it need be can cost a board.** Take four scenes at four locations, of 1/4, 1/4, 3/8 and 3/8, with `--target 5/8`. They get three days, so a shoot of two dates is refused. With `--together 1,3` they get two, and it fits.
+- **A day may have many moves.** Of 40 random scripts of 150 scenes, at the default target, every one had a day at four or more locations, and the worst had eleven.
+- **One small letter loses a speaker.** `MARA and TOM` and `POLICÍA 1º` cast nobody.
+- **A heading that gives the room first is filed under the room.** `INT. KITCHEN - SMITH HOUSE - DAY` is at KITCHEN, apart from `EXT. SMITH HOUSE - DAY`, so to a calendar they're two places.
+- **Some wrongly saved files get a wrong board.** UTF-16 with a byte-order mark is refused. Without one, examples/last-ferry.fountain gets exit 0, no cast and 7/8 of a page for 1 3/8. With lines that end CR CR LF, it gets no cast either.
+- **A calendar's comment can hide a line.** A lone CR ends a line in a script, but not in a calendar. So with one between `# days off` and `off: Mon`, there's shooting on a Monday.
