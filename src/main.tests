@@ -843,3 +843,48 @@ test "a number that isn't on the board is quoted, even if it's an omitted scene'
       == stopped(2, "--together: the board has no scene numbered \"{number}\"")
   })
 }
+
+fn speech(cue: Str) -> Text { "{cue}\nWe should go now.\n\n" }
+fn waiting(paragraphs: Size) -> Text { "They wait.\n\n".repeat(paragraphs) }
+
+const march = "shoot: 2027-03-01 to 2027-03-31\noff: Sat, Sun\n"
+
+test "a calendar covers a speaker with V.O. or CONT'D after their name" with scenarios {
+  script = "EXT. PIER - DAY\n\n"
+    + "{speech("MARA CONT'D")}{speech("MARA V.O., O.S.")}{speech("MARA (V.O.) CONT’D")}"
+    + "INT. CAFE - DAY\n\n{speech("MARA, V.O. AND TOM")}{speech("IDA V.O. / O.S.")}{waiting(2)}"
+    + "EXT. ROOF - DAY\n\n{speech("O.C. SMITH")}{speech("O.C.")}{waiting(2)}"
+
+  expect_with_calendar(script, "{march}actor MARA: not Mon\n", CommandResult {
+    stdout: """
+      DAY 1, Mon 2027-03-01: ROOF
+        3  EXT. ROOF - DAY  1/8  O.C., O.C. SMITH
+        Cast: O.C., O.C. SMITH
+        Pages: 1/8
+
+      DAY 2, Tue 2027-03-02: PIER
+        1  EXT. PIER - DAY  1/4  MARA
+        Cast: MARA
+        Pages: 1/4
+
+      DAY 3, Wed 2027-03-03: CAFE
+        2  INT. CAFE - DAY  1/4  IDA, MARA, TOM
+        Cast: IDA, MARA, TOM
+        Pages: 1/4
+
+      3 scenes in 3 days
+      Daily target: 1/4
+      Script pages: 5/8
+      Last day: 2027-03-03
+      Idle dates: 0
+
+      Day out of days
+        IDA: start 2027-03-03, finish 2027-03-03, work 1, hold 0
+        MARA: start 2027-03-02, finish 2027-03-03, work 2, hold 0
+        O.C.: start 2027-03-01, finish 2027-03-01, work 1, hold 0
+        O.C. SMITH: start 2027-03-01, finish 2027-03-01, work 1, hold 0
+        TOM: start 2027-03-03, finish 2027-03-03, work 1, hold 0
+
+      """,
+  })
+}
