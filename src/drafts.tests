@@ -124,6 +124,8 @@ table Cue    | typed: Str                    | speaker: Str {
   comma      | "MARA, V.O."                  | "MARA"
   junior     | "TOM, JR. (O.S./V.O.)"        | "TOM, JR."
   duo        | "@Salt & Pepper/Al V.O."      | "SALT & PEPPER/AL"
+  junior_run | "TOM, JR. V.O. / CONT'D"      | "TOM, JR."
+  forced_run | "@Mara,v.o./Cont’d"           | "MARA"
 }
 
 // A name that can share a cue with others.
@@ -148,9 +150,32 @@ table Extension | typed: Str {
   listed        | "(to AL, BO (17) & CY AND DI)"
 }
 
-data Voice { name: Name, extension: Extension? }
+table Separator | typed: Str {
+  space         | " "
+  comma         | ","
+  comma_space   | ", "
+  spaced_comma  | " , "
+  slash         | "/"
+  spaced_slash  | " / "
+}
 
-fn Voice.typed(self) -> Text { "{@name.typed}{@extension?.typed else ""}" }
+// These need no parentheses.
+table BareExtension | typed: Str {
+  voice_over        | "V.O."
+  off_screen        | "O.S."
+  off_camera        | "O.C."
+  continued         | "CONT'D"
+  curly             | "CONT’D"
+}
+
+type Run = List<(Separator, BareExtension)> where it.size <= 3
+
+data Voice { name: Name, extension: Extension?, run: Run }
+
+fn Voice.typed(self) -> Text {
+  run = @run.map(((separator, extension)) => "{separator.typed}{extension.typed}")
+  "{@name.typed}{@extension?.typed else ""}{run.join("")}"
+}
 
 table Joiner   | typed: Str {
   slash        | "/"
@@ -165,9 +190,9 @@ type Voices = List<Voice> where 1 <= it.size <= 2
 type Groups = List<(Voices, Joiner)> where it.size <= 2
 
 // The line above a speech.
-type Speakers = one(Cue) | together(Groups, Voice, is_dual: Bool)
+pub type Speakers = one(Cue) | together(Groups, Voice, is_dual: Bool)
 
-fn Speakers.typed(self, style: Style) -> Text {
+pub fn Speakers.typed(self, style: Style = :plain) -> Text {
   match self {
     :one(cue) =>
       style.typed(if cue.typed.starts_with("@") { "@" } else { "" }, cue.typed.trim_prefix("@"))
@@ -181,7 +206,7 @@ fn Speakers.typed(self, style: Style) -> Text {
   }
 }
 
-fn Speakers.names(self) -> List<Text> {
+pub fn Speakers.names(self) -> List<Text> {
   match self {
     :one(cue) => ["{cue.speaker}"]
     :together(groups, last, _) =>

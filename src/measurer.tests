@@ -1,5 +1,5 @@
 // These tests call the real Python.
-import ./drafts { Draft, Measured, Style }
+import ./drafts { Draft, Measured, Speakers, Style }
 
 fn scenes_of(text: Str) -> List<Scene> { Script.parse(text).scenes() }
 fn lines_of(text: Str) -> List<Int> { scenes_of(text).map(scene => Int(scene.lines)) }
@@ -76,6 +76,30 @@ test "the cast is whoever speaks" {
     """)
 
   expect scenes[0].cast == ["MARA", "MCCOY"]
+}
+
+fn cast_of(cue: Str) -> List<Text> { scenes_of("INT. A\n\n{cue}\nHi.")[0].cast }
+
+test "a speaker's line casts the names on it, and nobody else" (speakers: Speakers) {
+  expect cast_of(speakers.typed()) == Set.of(speakers.names()).keys().sorted()
+}
+
+test "V.O. and the like are only left out at the end of a name" {
+  (cue, cast) = each(
+    ("O.C. V.O.", "O.C."),
+    ("O.C./MARA", "MARA + O.C."),
+    ("MARA & O.C.", "MARA + O.C."),
+    ("MARA, AND O.C., V.O.", "MARA + O.C."),
+    ("MARA/O.C.", "MARA"),
+    ("MARA V.O., TOM", "MARA V.O., TOM"),
+    ("MARA V.O./O.S., TOM", "MARA V.O., TOM"),
+    ("MARA [V.O.]", "MARA [V.O.]"),
+    ("MARA V.O", "MARA V.O"),
+    ("MARA-V.O.", "MARA-V.O."),
+    ("MARA CONTD", "MARA CONTD"),
+    ("MARA cont'd", ""),
+  )
+  expect cast_of(cue).join(" + ") == cast
 }
 
 test "a parenthesis that's never closed holds no more speakers" {
