@@ -39,7 +39,7 @@
 - A heading's last word is no part of its location if it's DAY, NIGHT, DAWN, DUSK, MORNING, AFTERNOON, EVENING, CONTINUOUS or LATER, and it follows a full stop, a comma or a dash, with or without spaces. That mark goes with it, and so does a full stop after it, unless no location would be left. Strips show the whole heading.
 - A scene's cast is whoever speaks in it, voice-overs included. Someone who is only in the action isn't listed. A speaker's line starts with @, or is all in capitals apart from what's in parentheses.
 - A word that begins Mc or Mac and goes on in capitals counts as capitals, in a speaker's line and in a heading. McCOY is listed as MCCOY.
-- V.O., O.S. or O.C. at the end of a name, after a space, is no part of it. Nor is a comma before it, or a second one, as in MARA V.O./O.S.
+- At the end of a name, any run of V.O., O.S., O.C. and CONT'D (with a straight or curly apostrophe), each after a space, a comma or a slash, is no part of the name, and no actor. O.C. SMITH is a name, and so is O.C. by itself or after & or AND. Other spellings, such as MARA [V.O.], stay in the name.
 - One speech can have several speakers. Each is cast, and it's measured once. Outside parentheses, names are divided by /, or by & or AND between spaces, and in such a line by commas too. A line that starts with @ is never divided.
 - A doubtful heading or speaker gets no warning. A paragraph that starts ".45 caliber" is a scene. So is "EXT. 204!" in dialogue, and "Est. 1900" on a title page if it isn't indented. FADE OUT. with THE END right below it is a speech.
 - Each scene's eighths are rounded down, to no less than one. The difference from the page total is then settled an eighth at a time, with whichever scene that leaves nearest its true length.

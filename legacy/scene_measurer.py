@@ -28,13 +28,16 @@ OUTLINE = re.compile(r"(?:#+|=+)(?:\s|$)")  # A section, a synopsis or a page br
 TITLE_KEY = re.compile(r"(?:title|credit|authors?|source|draft date|contact):", re.IGNORECASE)
 
 MAC = re.compile(r"\bMa?c(?=[^\W\d_])")  # As in McCOY.
-NAME_JOINER = re.compile(r"/|(?<= )(?:&|AND)(?= )")
-EXTENSION = re.compile(r"\((?:[^()]|\([^()]*\))*\)")  # Such as (V.O.) or (cont'd).
+WORD_JOINER = re.compile(r"(?<= )(?:&|AND)(?= )")
+PARENTHESIS = re.compile(r"\((?:[^()]|\([^()]*\))*\)")  # Such as (V.O.) or (cont'd).
 
 # These extensions need no parentheses. The slash in V.O./O.S. isn't between two names.
 UNSEEN = r"(?:V\.O\.|O\.S\.|O\.C\.)"
-BARE_EXTENSION = re.compile(rf",?(?: {UNSEEN})+$")
+EXTENSION = re.compile(rf"(?:{UNSEEN}|CONT['‘]D)")
 SECOND_EXTENSION = re.compile(rf"(?<= {UNSEEN})(?:/{UNSEEN})+(?! ?(?!AND )\w)")
+
+# What may follow a name, and is no part of it.
+ENDING = re.compile(rf"(?:(?<![ ,/])[ ,/]+{EXTENSION.pattern})+")
 
 # Byte-order marks, direction marks and line-break hints. Joiners stay, since they change letters.
 INVISIBLE = re.compile(r"[\ufeff\u200e\u200f\u061c\u202a-\u202e\u2066-\u2069\u200b\u2060\xad]")
@@ -311,24 +314,40 @@ def _names_in_cue(line):
     cue = " ".join(_without_emphasis(line).removesuffix("^").split())
     first = cue.removeprefix("@").partition("(")[0].strip()
     if cue.startswith("@"):
-        names = [SECOND_EXTENSION.sub("", _one_spelling(first))]
+        names = [_name(SECOND_EXTENSION.sub("", _one_spelling(first)))]
     elif cue.startswith(("!", ">", "~")) or first.endswith(":"):
         names = []
-    elif _is_in_capitals(first) and _is_in_capitals(EXTENSION.sub("", cue)):
+    elif _is_in_capitals(first) and _is_in_capitals(PARENTHESIS.sub("", cue)):
         names = _divided(_one_spelling(cue))
     else:
         names = []
-    return tuple(BARE_EXTENSION.sub("", name) for name in names if name)
+    return tuple(filter(None, names))
 
 
 def _divided(cue):
     """Splits MARA (V.O.), TOM AND IDA into its names, each of which ends at a parenthesis."""
     # A parenthesis that's never closed holds the rest of the line.
-    outside = SECOND_EXTENSION.sub("", EXTENSION.sub(HIDDEN, cue).partition("(")[0])
-    parts = NAME_JOINER.split(outside)
-    if len(parts) > 1:
-        parts = ",".join(parts).split(",")
-    return [part.lstrip(HIDDEN + " ").partition(HIDDEN)[0].rstrip() for part in parts]
+    outside = SECOND_EXTENSION.sub("", PARENTHESIS.sub(HIDDEN, cue).partition("(")[0])
+    groups = WORD_JOINER.split(outside)
+    if len(groups) == 1 and "/" not in _without_ending(outside):
+        return [_name(outside)]
+
+    # After a comma or a slash, an extension belongs to the name before it. After AND, it's a name.
+    names = []
+    for group in groups:
+        listed = list(filter(None, map(_name, group.replace("/", ",").split(","))))
+        names += listed[:1] + [name for name in listed[1:] if not EXTENSION.fullmatch(name)]
+    return names
+
+
+def _name(text):
+    return _without_ending(text.lstrip(HIDDEN + " ").partition(HIDDEN)[0])
+
+
+def _without_ending(text):
+    # With a $ in the pattern, each ending that isn't the last would be searched again and again.
+    text = text.rstrip()
+    return ENDING.sub(lambda ending: ending[0] if ending.end() < len(text) else "", text)
 
 
 def _dialogue_height(line):
