@@ -888,3 +888,57 @@ test "a calendar covers a speaker with V.O. or CONT'D after their name" with sce
       """,
   })
 }
+
+test "a calendar covers a speaker whose name follows a parenthesis" with scenarios {
+  script = "EXT. PIER - DAY\n\n{rain(1)}{speech("MARA (V.O.), TOM (O.S.)")}{waiting(4)}"
+    + "INT. CAFE - DAY\n\n{rain(1)}{speech("(YOUNG) MARA")}{waiting(3)}"
+
+  expect_with_calendar(script, "{march}actor TOM: not Mon\n", CommandResult {
+    stdout: """
+      DAY 1, Mon 2027-03-01: CAFE
+        2  INT. CAFE - DAY  1/4  MARA
+        Cast: MARA
+        Pages: 1/4
+
+      DAY 2, Tue 2027-03-02: PIER
+        1  EXT. PIER - DAY  1/4  MARA, TOM
+        Cast: MARA, TOM
+        Pages: 1/4
+
+      2 scenes in 2 days
+      Daily target: 1/4
+      Script pages: 1/2
+      Last day: 2027-03-02
+      Idle dates: 0
+
+      Day out of days
+        MARA: start 2027-03-01, finish 2027-03-02, work 2, hold 0
+        TOM: start 2027-03-02, finish 2027-03-02, work 1, hold 0
+
+      """,
+  })
+}
+
+test "a name goes on after a parenthesis, and a comma there starts another" with scenarios {
+  script = "INT. STATION - DAY\n\n{speech("COP (FEMALE) #1")}{speech("COP (MALE) #2")}"
+    + "EXT. YARD - DAY\n\n{speech("MARA (V.O.).")}{speech("TOM, JR. (O.S.)")}"
+    + "EXT. ROAD - DAY\n\n{speech("@Cop (female) #1")}{speech("IDA (cont'd), SAL, DEV")}"
+
+  with_script(script, () => {
+    expect run_command("script --target 5") == CommandResult {
+      stdout: """
+        DAY 1: STATION, YARD, ROAD
+          1  INT. STATION - DAY  1/4  COP #1, COP #2
+          2  EXT. YARD - DAY     1/8  MARA, TOM, JR.
+          3  EXT. ROAD - DAY     1/8  COP #1, DEV, IDA, SAL
+          Cast: COP #1, COP #2, DEV, IDA, MARA, SAL, TOM, JR.
+          Pages: 1/2
+
+        3 scenes in 1 day
+        Daily target: 5
+        Script pages: 1/2
+
+        """,
+    }
+  })
+}
