@@ -126,6 +126,10 @@ table Cue    | typed: Str                    | speaker: Str {
   duo        | "@Salt & Pepper/Al V.O."      | "SALT & PEPPER/AL"
   junior_run | "TOM, JR. V.O. / CONT'D"      | "TOM, JR."
   forced_run | "@Mara,v.o./Cont’d"           | "MARA"
+  young      | "(young) MARA"                | "MARA"
+  cop        | "COP (FEMALE) #1"             | "COP #1"
+  full_stop  | "MARA (V.O.)."                | "MARA"
+  undivided  | "@Al (O.S.), Jr."             | "AL, JR."
 }
 
 // A name that can share a cue with others.
@@ -183,6 +187,7 @@ table Joiner   | typed: Str {
   ampersand    | " & "
   word         | " AND "
   comma_word   | ", AND\t"
+  parenthesis  | " (O.S.), "
 }
 
 // Those who come before a joiner are listed with commas.
@@ -212,6 +217,40 @@ pub fn Speakers.names(self) -> List<Text> {
     :together(groups, last, _) =>
       (groups.flat_map(group => group.0) + [last]).map(voice => "{voice.name.speaker}")
   }
+}
+
+// Text that would count for something if it weren't in parentheses.
+table Remark | typed: Str {
+  nothing    | ""
+  voice_over | "V.O."
+  small      | "cont'd"
+  names      | "TO AL, BO & CY/DI AND ED:"
+}
+
+type Depth = Int where 1 <= it <= 4
+
+// `gap` chooses where in a line it goes.
+pub data Parenthesis { remark: Remark, depth: Depth, has_space: Bool, gap: u8 }
+
+fn Parenthesis.typed(self) -> Text {
+  var text = "({@remark.typed})"
+  for _ in 1..@depth { text = "({@remark.typed} {text})" }
+  text
+}
+
+// Types each parenthesis at an end of the line, or before one of the `breaks` in it.
+pub fn with_parentheses(line: Str, parentheses: [Parenthesis], breaks: Str) -> Text {
+  gaps = List.filled_by(line.size + 1, at => at)
+    .filter(at => at == 0 or at == line.size or breaks.bytes.has(line.bytes[at]))
+
+  var text = "{line}"
+  placed = parentheses.map(it => (gaps[Int(it.gap) % gaps.size], it))
+  for (at, it) in placed.sorted_by(pair => -pair.0) {
+    space = if it.has_space { " " } else { "" }
+    text.insert(at, if at == 0 { "{it.typed()}{space}" } else { "{space}{it.typed()}" })
+  }
+
+  text
 }
 
 // Text that would count for something if it weren't hidden.

@@ -1,5 +1,5 @@
 // These tests call the real Python.
-import ./drafts { Draft, Measured, Speakers, Style }
+import ./drafts { Draft, Measured, Parenthesis, Speakers, Style }
 
 fn scenes_of(text: Str) -> List<Scene> { Script.parse(text).scenes() }
 fn lines_of(text: Str) -> List<Int> { scenes_of(text).map(scene => Int(scene.lines)) }
@@ -82,6 +82,48 @@ fn cast_of(cue: Str) -> List<Text> { scenes_of("INT. A\n\n{cue}\nHi.")[0].cast }
 
 test "a speaker's line casts the names on it, and nobody else" (speakers: Speakers) {
   expect cast_of(speakers.typed()) == Set.of(speakers.names()).keys().sorted()
+}
+
+test "parentheses change no speaker, wherever they stand" (
+  speakers: Speakers,
+  parentheses: List<Parenthesis>,
+) {
+  // One before a comma would make two people of TOM, JR.
+  breaks = if speakers is :one(_) { " /" } else { " /," }
+  cue = drafts.with_parentheses(speakers.typed(), parentheses, breaks)
+  expect cast_of(cue) == Set.of(speakers.names()).keys().sorted()
+}
+
+test "punctuation after a parenthesis is no part of a name, and divides only names" {
+  (cue, cast) = each(
+    ("MARA (V.O.):", "MARA"),
+    ("MARA (V.O.) - CONT'D", "MARA"),
+    ("MARA (V.O.). / TOM (O.S.)!", "MARA + TOM"),
+    ("MARA (V.O.) , TOM", "MARA + TOM"),
+    ("MARA (V.O.) / ???", "??? + MARA"),
+    ("MARA(V.O.)AND TOM", "MARA + TOM"),
+    ("MARA & (OTHERS)", "MARA"),
+    ("MARA & (OTHERS", "MARA"),
+    ("TOM, JR. (O.S.),", "TOM, JR."),
+    ("TOM, JR. (O.S.), CONT'D", "TOM, JR."),
+    ("@Mara (V.O.)/(O.S.)", "MARA"),
+  )
+  expect cast_of(cue).join(" + ") == cast
+}
+
+test "a line that's no speaker without its parentheses is none with them" {
+  line = each(
+    "(MORE)",
+    "(MORE) (CONT'D).",
+    "@(MORE).",
+    "(YOUNG MARA",
+    "(YOUNG) Mara",
+    "(LATER) !BANG",
+    "(FLASHBACK) INT. BAR",
+    "DISSOLVE (SLOW) TO:",
+    "CUT TO: (LATER)",
+  )
+  expect cast_of(line).is_empty()
 }
 
 test "V.O. and the like are only left out at the end of a name" {
