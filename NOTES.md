@@ -21,6 +21,7 @@
 14. If any order of the days fits my calendar, I get a board, and no order finishes earlier.
 15. Whenever I get a board, the scenes of each `--together` list are on one day.
 16. If my board already has each list on one day, `--together` changes nothing.
+17. Adding a parenthesis after a speaker's name never loses a speaker.
 
 ## Other rules
 - The page total is the measurer's own: the lines of the laid-out script over the lines on a page.
@@ -38,9 +39,11 @@
 - A location is what follows INT or EXT in the heading, up to the next dash with spaces around it. So INT. HOUSE - KITCHEN - DAY and EXT - HOUSE - NIGHT are one location. Locations and speakers are written in capitals, with straight apostrophes.
 - A heading's last word is no part of its location if it's DAY, NIGHT, DAWN, DUSK, MORNING, AFTERNOON, EVENING, CONTINUOUS or LATER, and it follows a full stop, a comma or a dash, with or without spaces. That mark goes with it, and so does a full stop after it, unless no location would be left. Strips show the whole heading.
 - A scene's cast is whoever speaks in it, voice-overs included. Someone who is only in the action isn't listed. A speaker's line starts with @, or is all in capitals apart from what's in parentheses.
+- A speaker's line is read without its parentheses and their contents, wherever they stand and however they're nested. So COP (FEMALE) #1 is COP #1, and (MORE) is nobody. Punctuation alone after one is dropped, and one that's never closed holds the rest of the line.
+- Where a parenthesis is left out, one space stays between the words on each side of it, even if none was typed. None stays before a mark such as a comma, as in AL (OLD)'S.
 - A word that begins Mc or Mac and goes on in capitals counts as capitals, in a speaker's line and in a heading. McCOY is listed as MCCOY.
 - At the end of a name, any run of V.O., O.S., O.C. and CONT'D (with a straight or curly apostrophe), each after a space, a comma or a slash, is no part of the name, and no actor. O.C. SMITH is a name, and so is O.C. by itself or after & or AND. Other spellings, such as MARA [V.O.], stay in the name.
-- One speech can have several speakers. Each is cast, and it's measured once. Outside parentheses, names are divided by /, or by & or AND between spaces, and in such a line by commas too. A line that starts with @ is never divided.
+- One speech can have several speakers. Each is cast, and it's measured once. Outside parentheses, names are divided by /, by a comma right after a parenthesis, or by & or AND between spaces, and in such a line by commas too. A line that starts with @ is never divided.
 - A doubtful heading or speaker gets no warning. A paragraph that starts ".45 caliber" is a scene. So is "EXT. 204!" in dialogue, and "Est. 1900" on a title page if it isn't indented. FADE OUT. with THE END right below it is a speech.
 - Each scene's eighths are rounded down, to no less than one. The difference from the page total is then settled an eighth at a time, with whichever scene that leaves nearest its true length.
 - What a scene runs is its own lines in eighths, rounded down. Each scene that's counted as less gets one warning on standard error, in script order. That doesn't change the board or the exit code.

@@ -28,16 +28,29 @@ OUTLINE = re.compile(r"(?:#+|=+)(?:\s|$)")  # A section, a synopsis or a page br
 TITLE_KEY = re.compile(r"(?:title|credit|authors?|source|draft date|contact):", re.IGNORECASE)
 
 MAC = re.compile(r"\bMa?c(?=[^\W\d_])")  # As in McCOY.
-WORD_JOINER = re.compile(r"(?<= )(?:&|AND)(?= )")
-PARENTHESIS = re.compile(r"\((?:[^()]|\([^()]*\))*\)")  # Such as (V.O.) or (cont'd).
+
+# From here to ENDING, \0 is the mask over a parenthesis and its contents.
+PARENTHESES = re.compile(r" ?\0[ \0]*")
+PARENTHESES_BEFORE_MARK = re.compile(r"""(?<![-–— \0])[ \0]*\0(?=[,.;:!?/'’"”]|[-–—]+\w)""")
+PARENTHESES_BEFORE_NAME = re.compile(r"^[ \0]+(?=\w)")
+
+DUAL_MARK = re.compile(r" ?\^(?=[ \0]*$)")
+TRANSITION = re.compile(r"\w[^\w\0]*: ?(?:\0\W*)?$")  # CUT TO: is one, but MARA (V.O.): isn't.
+
+WORD_JOINER = re.compile(r"(?<=[ \0])(?:&|AND)(?=[ \0])")
+MARK_JOINER = re.compile(r"/|\0[^\w\0,]*,")  # A slash, or a comma after a parenthesis.
+LAST_SLASH = re.compile(r"/[^\w/]*$")  # It may be before a name with no letters, such as ???.
 
 # These extensions need no parentheses. The slash in V.O./O.S. isn't between two names.
 UNSEEN = r"(?:V\.O\.|O\.S\.|O\.C\.)"
 EXTENSION = re.compile(rf"(?:{UNSEEN}|CONT['‘]D)")
-SECOND_EXTENSION = re.compile(rf"(?<= {UNSEEN})(?:/{UNSEEN})+(?! ?(?!AND )\w)")
+SECOND_EXTENSION = re.compile(rf"(?<= {UNSEEN})(?:/{UNSEEN})+(?![ \0]*(?!AND )\w)")
 
 # What may follow a name, and is no part of it.
-ENDING = re.compile(rf"(?:(?<![ ,/])[ ,/]+{EXTENSION.pattern})+")
+ENDING = re.compile(rf"""(?:
+    (?<![ ,/]) [ ,/]+ (?:\0\W*)? {EXTENSION.pattern}  # An extension, after a space, comma or slash.
+    | [ ]? \0\W* {EXTENSION.pattern}?                 # Parentheses, and any punctuation after them.
+)+""", re.VERBOSE)
 
 # Byte-order marks, direction marks and line-break hints. Joiners stay, since they change letters.
 INVISIBLE = re.compile(r"[\ufeff\u200e\u200f\u061c\u202a-\u202e\u2066-\u2069\u200b\u2060\xad]")
@@ -279,6 +292,30 @@ def _without_emphasis(line):
     return EMPHASIS.sub(kept, line).strip() if "*" in line or "_" in line else line
 
 
+def _mask_parentheses(text):
+    """Masks each character of each parenthesis that's closed, however deeply they're nested."""
+    opened, spans = [], []
+    for mark in re.finditer(r"[()]", text):
+        if mark[0] == "(":
+            opened.append(mark.start())
+        elif opened:
+            start = opened.pop()
+            while spans and spans[-1][0] > start:
+                spans.pop()
+            spans.append((start, mark.end()))
+
+    pieces, done = [], 0
+    for start, end in spans:
+        pieces += text[done:start], HIDDEN * (end - start)
+        done = end
+    return "".join(pieces) + text[done:]
+
+
+def _closed_up(masked):
+    """Leaves one space where there were parentheses, or none in the likes of AL (OLD)'S."""
+    return PARENTHESES.sub(" ", PARENTHESES_BEFORE_MARK.sub("", masked))
+
+
 def _is_heading(line):
     line = _without_emphasis(line)
     return bool(SETTING.match(line) or FORCED_HEADING.match(line))
@@ -311,26 +348,29 @@ def _speakers(paragraph):
 @functools.lru_cache(maxsize=1024)  # A script uses the same few cues over and over.
 def _names_in_cue(line):
     """The names on a speaker's line. There are none if it can't be one."""
-    cue = " ".join(_without_emphasis(line).removesuffix("^").split())
-    first = cue.removeprefix("@").partition("(")[0].strip()
-    if cue.startswith("@"):
-        names = [_name(SECOND_EXTENSION.sub("", _one_spelling(first)))]
-    elif cue.startswith(("!", ">", "~")) or first.endswith(":"):
+    masked = _mask_parentheses(" ".join(_without_emphasis(line).split()))
+    start = masked.lstrip(HIDDEN + " ")
+    if not (start.startswith("@") or _is_in_capitals(start)):
+        return ()
+
+    # A parenthesis that's never closed holds the rest of the line.
+    typed = DUAL_MARK.sub("", masked.partition("(")[0])
+    cue = SECOND_EXTENSION.sub("", _one_spelling(typed))
+    if start.startswith("@"):
+        names = [_name(cue.partition("@")[2])]
+    elif start.startswith(("!", ">", "~")) or _is_heading(start) or TRANSITION.search(cue):
         names = []
-    elif _is_in_capitals(first) and _is_in_capitals(PARENTHESIS.sub("", cue)):
-        names = _divided(_one_spelling(cue))
     else:
-        names = []
+        names = _divided(cue) if _is_in_capitals(typed) else []
     return tuple(filter(None, names))
 
 
 def _divided(cue):
-    """Splits MARA (V.O.), TOM AND IDA into its names, each of which ends at a parenthesis."""
-    # A parenthesis that's never closed holds the rest of the line.
-    outside = SECOND_EXTENSION.sub("", PARENTHESIS.sub(HIDDEN, cue).partition("(")[0])
-    groups = WORD_JOINER.split(outside)
-    if len(groups) == 1 and "/" not in _without_ending(outside):
-        return [_name(outside)]
+    """Splits a line such as MARA (V.O.), TOM AND IDA, with its parentheses masked, into names."""
+    groups = WORD_JOINER.split(cue)
+    has_mark = MARK_JOINER.search(_without_ending(cue)) or LAST_SLASH.search(cue)
+    if len(groups) == 1 and not has_mark:
+        return [_name(cue)]
 
     # After a comma or a slash, an extension belongs to the name before it. After AND, it's a name.
     names = []
@@ -340,8 +380,8 @@ def _divided(cue):
     return names
 
 
-def _name(text):
-    return _without_ending(text.lstrip(HIDDEN + " ").partition(HIDDEN)[0])
+def _name(masked):
+    return _closed_up(_without_ending(PARENTHESES_BEFORE_NAME.sub("", masked))).strip()
 
 
 def _without_ending(text):

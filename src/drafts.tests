@@ -240,7 +240,8 @@ fn Parenthesis.typed(self) -> Text {
 
 // Types each parenthesis at an end of the line, or before one of the `breaks` in it.
 pub fn with_parentheses(line: Str, parentheses: [Parenthesis], breaks: Str) -> Text {
-  gaps = List.filled_by(line.size + 1, at => at)
+  gaps = List
+    .filled_by(line.size + 1, at => at)
     .filter(at => at == 0 or at == line.size or breaks.bytes.has(line.bytes[at]))
 
   var text = "{line}"
