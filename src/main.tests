@@ -942,3 +942,66 @@ test "a name goes on after a parenthesis, and a comma there starts another" with
     }
   })
 }
+
+test "a calendar covers a location whose heading has a parenthesis" with scenarios {
+  script = "INT. CAR (MOVING) - DAY\n\n{speech("MARA")}"
+    + "INT. CAFE - DAY\n\n{rain(1)}{speech("IDA")}{waiting(6)}"
+    + "INT. CAR--NIGHT (FLASHBACK)\n\n{speech("TOM")}"
+    + "EXT. CAR (PARKED - ENGINE ON) - DAY\n\n{speech("MARA")}"
+
+  with_script(script, () => {
+    scenarios.write_file("dates", "{march}location CAR: not Mon\n")
+    expect run_command("script --target 1/2 --calendar dates") == CommandResult {
+      stdout: """
+        DAY 1, Mon 2027-03-01: CAFE
+          2  INT. CAFE - DAY                      1/4  IDA
+          Cast: IDA
+          Pages: 1/4
+
+        DAY 2, Tue 2027-03-02: CAR
+          1  INT. CAR (MOVING) - DAY              1/8  MARA
+          4  EXT. CAR (PARKED - ENGINE ON) - DAY  1/8  MARA
+          3  INT. CAR--NIGHT (FLASHBACK)          1/8  TOM
+          Cast: MARA, TOM
+          Pages: 3/8
+
+        4 scenes in 2 days
+        Daily target: 1/2
+        Script pages: 5/8
+        Last day: 2027-03-02
+        Idle dates: 0
+
+        Day out of days
+          IDA: start 2027-03-01, finish 2027-03-01, work 1, hold 0
+          MARA: start 2027-03-02, finish 2027-03-02, work 1, hold 0
+          TOM: start 2027-03-02, finish 2027-03-02, work 1, hold 0
+
+        """,
+    }
+  })
+}
+
+test "a location only keeps a parenthesis that's all of it, or is never closed" with scenarios {
+  script = ["INT. (UNKNOWN) - DAY", "INT. CAR (MOVING - DAY", "EXT. OLD (DISUSED) MILL - DAY"]
+    .map(heading => "{heading}\n\n{speech("MARA")}{waiting(2)}")
+    .join("")
+
+  with_script("{script}EXT. OLD MILL - NIGHT\n\n{speech("MARA")}", () => {
+    expect run_command("script --target 5") == CommandResult {
+      stdout: """
+        DAY 1: (UNKNOWN), CAR (MOVING, OLD MILL
+          1  INT. (UNKNOWN) - DAY           1/4  MARA
+          2  INT. CAR (MOVING - DAY         1/8  MARA
+          3  EXT. OLD (DISUSED) MILL - DAY  1/8  MARA
+          4  EXT. OLD MILL - NIGHT          1/8  MARA
+          Cast: MARA
+          Pages: 5/8
+
+        4 scenes in 1 day
+        Daily target: 5
+        Script pages: 5/8
+
+        """,
+    }
+  })
+}
