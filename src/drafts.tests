@@ -64,9 +64,9 @@ table Lead   | typed: Str {
 }
 
 // What's typed in a heading before its place.
-type Setting = one(Side, Lead) | inside_first(Slash, Lead) | outside_first(Slash, Lead) | forced
+pub type Setting = one(Side, Lead) | inside_first(Slash, Lead) | outside_first(Slash, Lead) | forced
 
-fn Setting.typed(self) -> Text {
+pub fn Setting.typed(self) -> Text {
   match self {
     :one(side, lead) => "{side.typed}{lead.typed}"
     :inside_first(slash, lead) => "INT{slash.typed}EXT{lead.typed}"
@@ -75,7 +75,7 @@ fn Setting.typed(self) -> Text {
   }
 }
 
-table Place | typed: Str              | location: Str {
+pub table Place | typed: Str              | location: Str {
   house     | "HOUSE"                 | "HOUSE"
   kitchen   | "House - Kitchen - DAY" | "HOUSE"
   cafe      | "cafe\u{301} — night"   | "CAFÉ"
@@ -86,6 +86,9 @@ table Place | typed: Str              | location: Str {
   church    | "St. Mary's"            | "ST. MARY'S"
   town      | "PARIS, DAYTON"         | "PARIS, DAYTON"
   parade    | "PARADE, MAY DAY"       | "PARADE, MAY DAY"
+  moving    | "CAR (moving - fast)"   | "CAR"
+  mill      | "OLD (DISUSED) MILL"    | "OLD MILL"
+  unclosed  | "CAR (MOVING"           | "CAR (MOVING"
 }
 
 type TimeWord = day | night | dawn | dusk | morning | afternoon | evening | continuous | later
@@ -100,9 +103,9 @@ table TimeMark | typed: Str {
 }
 
 // The time of day at the end of a heading.
-data Time { space_before: Bool, mark: TimeMark, space_after: Bool, word: TimeWord, has_stop: Bool }
+pub data Time { space_before: Bool, mark: TimeMark, space_after: Bool, word: TimeWord, has_stop: Bool }
 
-fn Time.typed(self) -> Text {
+pub fn Time.typed(self) -> Text {
   before = if @space_before { " " } else { "" }
   after = if @space_after { " " } else { "" }
   "{before}{@mark.typed}{after}{@word.name}{if @has_stop { "." } else { "" }}"
@@ -225,6 +228,8 @@ table Remark | typed: Str {
   voice_over | "V.O."
   small      | "cont'd"
   names      | "TO AL, BO & CY/DI AND ED:"
+  dash       | "PARKED - ENGINE ON"
+  time       | "INT. BAR, NIGHT"
 }
 
 type Depth = Int where 1 <= it <= 4

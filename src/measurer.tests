@@ -1,5 +1,6 @@
 // These tests call the real Python.
-import ./drafts { Draft, Measured, Parenthesis, Speakers, Style }
+import unicode
+import ./drafts { Draft, Measured, Parenthesis, Place, Setting, Speakers, Style, Time }
 
 fn scenes_of(text: Str) -> List<Scene> { Script.parse(text).scenes() }
 fn lines_of(text: Str) -> List<Int> { scenes_of(text).map(scene => Int(scene.lines)) }
@@ -45,6 +46,40 @@ test "a time of day is kept if it's all of the location, or isn't the heading's 
     (".LATER", "LATER"),
     ("EXT. ALL-NIGHT - DAY", "ALL-NIGHT"),
     ("INT. CAR, DAY, LATER", "CAR, DAY"),
+  )
+  expect scenes_of(heading)[0].location == location
+}
+
+test "parentheses change no location, wherever they stand" (
+  setting: Setting,
+  place: Place,
+  time: Time?,
+  parentheses: List<Parenthesis>,
+) {
+  // Right below text, a heading only counts if it's in capitals.
+  above = each("Rain.\n", "Rain.\n\n")
+  plain = unicode.upper("{place.typed}{time?.typed() else ""}")
+  typed = drafts.with_parentheses(plain, parentheses, " ,")
+
+  // A full stop alone doesn't force a heading that starts with a parenthesis.
+  lead = if setting is :forced and typed.starts_with("(") { "INT." } else { setting.typed() }
+  scenes = scenes_of("INT. A\n\n{above}{unicode.upper(lead)}{typed}")
+  expect scenes.map(scene => scene.location) == ["A", "{place.location}"]
+}
+
+test "a parenthesis leaves no dash behind, and stays if there's no other place" {
+  (heading, location) = each(
+    ("INT. CAR - (MOVING)", "CAR"),
+    ("INT. CAR - (MOVING).", "CAR"),
+    ("INT. CAR (MOVING)- BACK SEAT", "CAR"),
+    ("INT. AL (OLD)'S DRIVE (OLD)-IN", "AL'S DRIVE-IN"),
+    ("INT. ??? (DREAM)", "???"),
+    ("EXT. -NIGHT (DREAM)", "-NIGHT"),
+    ("INT. (UNKNOWN)", "(UNKNOWN)"),
+    ("INT. (UNKNOWN).", "(UNKNOWN)."),
+    ("INT. (UNKNOWN), DAY (DREAM)", "(UNKNOWN)"),
+    ("INT - (UNKNOWN) - HALL - DAY", "(UNKNOWN)"),
+    ("INT. (HERE - OR THERE) (DREAM) - DAY", "(HERE - OR THERE) (DREAM)"),
   )
   expect scenes_of(heading)[0].location == location
 }
