@@ -21,7 +21,7 @@
 14. If any order of the days fits my calendar, I get a board, and no order finishes earlier.
 15. Whenever I get a board, the scenes of each `--together` list are on one day.
 16. If my board already has each list on one day, `--together` changes nothing.
-17. Adding a parenthesis after a speaker's name never loses a speaker.
+17. Adding a parenthesis after a speaker's name, or after a location's, never loses a speaker or changes the location.
 
 ## Other rules
 - The page total is the measurer's own: the lines of the laid-out script over the lines on a page.
@@ -31,12 +31,13 @@
 - A line of exactly two spaces keeps a note going, and a speech too unless a heading or another speech is next.
 - A cut of several lines, a section, a synopsis or a page break will do for the blank line above a heading or a speech.
 - There's a title page if the script starts with Title:, Credit:, Author:, Authors:, Source:, Draft date: or Contact:, leaving aside notes and cuts. It ends at a blank line, or at one that begins as a heading does and isn't indented under its key.
-- A scene starts at a line that begins with INT, EXT, EST, INT/EXT or I/E, or with one full stop. The line has to start a paragraph or be in capitals. Anything above the first scene is part of it, including whoever speaks there.
+- A scene starts at a line that begins with INT, EXT, EST, INT/EXT or I/E, or with one full stop. The line has to start a paragraph or be in capitals, apart from what's in parentheses. Anything above the first scene is part of it, including whoever speaks there.
 - A heading or a speaker's line is read and printed without each `*` and `_`, unless it's between two letters or digits, as in `GUARD_2`. In action and dialogue, those marks take space like any others.
 - In a heading or a speaker's line, emphasis on words that a slash joins, as in `**MARA**/**TOM**`, neither starts nor ends a cut. But `MARA/*TOM*/IDA` holds a cut, and `MARA /*TOM*` starts one.
 - A scene's number is the one in its heading, as in `#12A#`, or else its place in the script. A script is refused if two scenes have the same number, or if it has no scenes.
 - A heading that's just OMITTED, in any case, with nothing printed below it before the next heading or the end, isn't a scene. It takes no space, and isn't on the board or in its count. It still holds its number and its place, so a second use of that number is refused.
 - A location is what follows INT or EXT in the heading, up to the next dash with spaces around it. So INT. HOUSE - KITCHEN - DAY and EXT - HOUSE - NIGHT are one location. Locations and speakers are written in capitals, with straight apostrophes.
+- Parentheses and their contents are no part of a location, and are left out before a dash or a time of day is looked for. A location that's nothing else stays as it is, as in INT. (UNKNOWN) - DAY, and so does a parenthesis that's never closed.
 - A heading's last word is no part of its location if it's DAY, NIGHT, DAWN, DUSK, MORNING, AFTERNOON, EVENING, CONTINUOUS or LATER, and it follows a full stop, a comma or a dash, with or without spaces. That mark goes with it, and so does a full stop after it, unless no location would be left. Strips show the whole heading.
 - A scene's cast is whoever speaks in it, voice-overs included. Someone who is only in the action isn't listed. A speaker's line starts with @, or is all in capitals apart from what's in parentheses.
 - A speaker's line is read without its parentheses and their contents, wherever they stand and however they're nested. So COP (FEMALE) #1 is COP #1, and (MORE) is nobody. Punctuation alone after one is dropped, and one that's never closed holds the rest of the line.

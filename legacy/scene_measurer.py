@@ -19,7 +19,8 @@ PARENTHETICAL_WIDTH = 25
 SETTING = re.compile(r"(?:(?:INT|EXT)\.? ?/ ?(?:INT|EXT)|I/E|INT|EXT|EST)[.\s]", re.IGNORECASE)
 FORCED_HEADING = re.compile(r"\.[^\W_]")
 SCENE_NUMBER = re.compile(r"#([\w.-]+)#$")
-HEADING_DASH = re.compile(r"(?:^| )(?:--?|–|—) ")
+DASH = r"(?:--?|–|—)"
+HEADING_DASH = re.compile(rf"(?:^| ){DASH} ")
 TIME_OF_DAY = re.compile(
     r" ?(?:[.,–—]|(?<!-)-+) ?(?:DAY|NIGHT|DAWN|DUSK|MORNING|AFTERNOON|EVENING|CONTINUOUS|LATER)\.?$"
 )
@@ -33,6 +34,9 @@ MAC = re.compile(r"\bMa?c(?=[^\W\d_])")  # As in McCOY.
 PARENTHESES = re.compile(r" ?\0[ \0]*")
 PARENTHESES_BEFORE_MARK = re.compile(r"""(?<![-–— \0])[ \0]*\0(?=[,.;:!?/'’"”]|[-–—]+\w)""")
 PARENTHESES_BEFORE_NAME = re.compile(r"^[ \0]+(?=\w)")
+PARENTHESES_AS_PLACE = re.compile(
+    rf"(?:[ \0]*{SETTING.pattern} ?)?(?:{DASH} )?(?P<place>\0(?:[ \0]*\0)?)"
+)
 
 DUAL_MARK = re.compile(r" ?\^(?=[ \0]*$)")
 TRANSITION = re.compile(r"\w[^\w\0]*: ?(?:\0\W*)?$")  # CUT TO: is one, but MARA (V.O.): isn't.
@@ -248,7 +252,9 @@ def _paragraphs(lines):
             continue
 
         # A heading in capitals counts even if the writer left out the blank line above it.
-        is_heading = _is_heading(line) and (not paragraph or _is_in_capitals(line))
+        is_heading = _is_heading(line) and (
+            not paragraph or _is_in_capitals(line) or _is_in_capitals(_mask_parentheses(line))
+        )
         if paragraph and (is_heading or not line):
             yield paragraph
             paragraph = []
@@ -323,12 +329,26 @@ def _is_heading(line):
 
 def _location(heading):
     """The place that the crew travels to: HOUSE, for INT. HOUSE - KITCHEN - DAY."""
+    masked = _mask_parentheses(heading)
+
+    # A place that's nothing but parentheses keeps them, as in INT. (UNKNOWN) - DAY.
+    if opening := PARENTHESES_AS_PLACE.match(masked):
+        rest = _place(HIDDEN + _closed_up(masked[opening.end():])).removeprefix(HIDDEN)
+        if not any(map(str.isalnum, rest)):
+            return _one_spelling(heading[opening.start("place"):opening.end()] + rest)
+
+    return _one_spelling(_place(_closed_up(masked).lstrip()))
+
+
+def _place(heading):
+    """What follows any INT or EXT, up to a dash or a time of day."""
     setting = SETTING.match(heading)
     parts = HEADING_DASH.split(heading[setting.end():].lstrip() if setting else heading)
     place, *rest = list(filter(None, parts)) or [""]
+    place = place.rstrip()
     if not rest:
         place = TIME_OF_DAY.sub("", place) or place
-    return _one_spelling(place)
+    return place
 
 
 def _one_spelling(name):

@@ -76,19 +76,19 @@ pub fn Setting.typed(self) -> Text {
 }
 
 pub table Place | typed: Str              | location: Str {
-  house     | "HOUSE"                 | "HOUSE"
-  kitchen   | "House - Kitchen - DAY" | "HOUSE"
-  cafe      | "cafe\u{301} — night"   | "CAFÉ"
-  straight  | "AL'S BAR"              | "AL'S BAR"
-  curly     | "Al’s bar"              | "AL'S BAR"
-  drive_in  | "DRIVE-IN  LOT -- DUSK" | "DRIVE-IN LOT"
-  diner     | "ALL-NIGHT DINER"       | "ALL-NIGHT DINER"
-  church    | "St. Mary's"            | "ST. MARY'S"
-  town      | "PARIS, DAYTON"         | "PARIS, DAYTON"
-  parade    | "PARADE, MAY DAY"       | "PARADE, MAY DAY"
-  moving    | "CAR (moving - fast)"   | "CAR"
-  mill      | "OLD (DISUSED) MILL"    | "OLD MILL"
-  unclosed  | "CAR (MOVING"           | "CAR (MOVING"
+  house         | "HOUSE"                 | "HOUSE"
+  kitchen       | "House - Kitchen - DAY" | "HOUSE"
+  cafe          | "cafe\u{301} — night"   | "CAFÉ"
+  straight      | "AL'S BAR"              | "AL'S BAR"
+  curly         | "Al’s bar"              | "AL'S BAR"
+  drive_in      | "DRIVE-IN  LOT -- DUSK" | "DRIVE-IN LOT"
+  diner         | "ALL-NIGHT DINER"       | "ALL-NIGHT DINER"
+  church        | "St. Mary's"            | "ST. MARY'S"
+  town          | "PARIS, DAYTON"         | "PARIS, DAYTON"
+  parade        | "PARADE, MAY DAY"       | "PARADE, MAY DAY"
+  moving        | "CAR (moving - fast)"   | "CAR"
+  mill          | "OLD (DISUSED) MILL"    | "OLD MILL"
+  unclosed      | "CAR (MOVING"           | "CAR (MOVING"
 }
 
 type TimeWord = day | night | dawn | dusk | morning | afternoon | evening | continuous | later
@@ -103,7 +103,13 @@ table TimeMark | typed: Str {
 }
 
 // The time of day at the end of a heading.
-pub data Time { space_before: Bool, mark: TimeMark, space_after: Bool, word: TimeWord, has_stop: Bool }
+pub data Time {
+  space_before: Bool,
+  mark: TimeMark,
+  space_after: Bool,
+  word: TimeWord,
+  has_stop: Bool,
+}
 
 pub fn Time.typed(self) -> Text {
   before = if @space_before { " " } else { "" }
