@@ -1005,3 +1005,36 @@ test "a location only keeps a parenthesis that's all of it, or is never closed" 
     }
   })
 }
+
+test "a forced heading may start with a quotation mark or a parenthesis" with scenarios {
+  forced = [
+    (".'70S DINER", "TOM"),
+    (`."THE PIT"`, "IDA"),
+    (".(FLASHBACK) THE ROOF", "SAL"),
+    (".’70S DINER - NIGHT", "TOM"),
+  ]
+
+  script =
+    "INT. CAFE - DAY\n\n{speech("MARA")}...and then it rains.\n\n. . . and then it stops.\n\n"
+      + forced.map(((heading, cue)) => "{heading}\n\n{speech(cue)}{waiting(2)}").join("")
+
+  with_script(script, () => {
+    expect run_command("script --target 5") == CommandResult {
+      stdout: """
+        DAY 1: CAFE, '70S DINER, "THE PIT", THE ROOF
+          1  INT. CAFE - DAY       1/4  MARA
+          2  '70S DINER            1/4  TOM
+          5  ’70S DINER - NIGHT    1/8  TOM
+          3  "THE PIT"             1/8  IDA
+          4  (FLASHBACK) THE ROOF  1/8  SAL
+          Cast: IDA, MARA, SAL, TOM
+          Pages: 7/8
+
+        5 scenes in 1 day
+        Daily target: 5
+        Script pages: 7/8
+
+        """,
+    }
+  })
+}
