@@ -89,6 +89,9 @@ pub table Place | typed: Str              | location: Str {
   moving        | "CAR (moving - fast)"   | "CAR"
   mill          | "OLD (DISUSED) MILL"    | "OLD MILL"
   unclosed      | "CAR (MOVING"           | "CAR (MOVING"
+  decade        | "’70s diner"            | "'70S DINER"
+  quoted        | `"THE PIT"`             | `"THE PIT"`
+  flashback     | "(Flashback) The Roof"  | "THE ROOF"
 }
 
 type TimeWord = day | night | dawn | dusk | morning | afternoon | evening | continuous | later

@@ -31,6 +31,40 @@ test "a script is split at its headings" {
   ]
 }
 
+table Opener   | typed: Str {
+  double       | `"`
+  double_left  | "“"
+  double_right | "”"
+  double_low   | "„"
+  single       | "'"
+  single_left  | "‘"
+  single_right | "’"
+  single_low   | "‚"
+  parenthesis  | "("
+}
+
+type Openers = List<Opener> where it.size <= 4
+
+test "a full stop forces a heading if only quotes and parentheses come before its first word" (
+  openers: Openers,
+) {
+  (rest, is_heading) = each(
+    ("ROOF", true),
+    ("70S", true),
+    ("ÉTÉ", true),
+    ("..and then", false),
+    (" . . and then", false),
+    (" ROOF", false),
+    ("-ROOF", false),
+    ("", false),
+  )
+
+  heading = "{openers.map(opener => opener.typed).join("")}{rest}"
+  scenes = scenes_of("INT. A\n\nAL\nHi.\n\n.{heading}\n\nBO\nHo.")
+  expect scenes.map(scene => "{scene.heading}: {scene.cast.join(" + ")}").join("; ")
+    == if is_heading { "INT. A: AL; {heading}: BO" } else { "INT. A: AL + BO" }
+}
+
 test "a place is one location, however its heading is punctuated" {
   heading = each("INT. / EXT. AL'S CAR", "INT - AL'S CAR - DAY", "INT\tAL'S CAR", "INT. AL’S CAR")
   expect scenes_of("EXT. AL'S CAR\n\n{heading}").map(scene => scene.location)
@@ -61,8 +95,13 @@ test "parentheses change no location, wherever they stand" (
   plain = unicode.upper("{place.typed}{time?.typed() else ""}")
   typed = drafts.with_parentheses(plain, parentheses, " ,")
 
-  // A full stop alone doesn't force a heading that starts with a parenthesis.
-  lead = if setting is :forced and typed.starts_with("(") { "INT." } else { setting.typed() }
+  // A full stop before an empty parenthesis forces no heading.
+  lead = if setting is :forced and (typed.starts_with("()") or typed.starts_with("( ")) {
+    "INT."
+  } else {
+    setting.typed()
+  }
+
   scenes = scenes_of("INT. A\n\n{above}{unicode.upper(lead)}{typed}")
   expect scenes.map(scene => scene.location) == ["A", "{place.location}"]
 }
