@@ -31,7 +31,7 @@
 - A line of exactly two spaces keeps a note going, and a speech too unless a heading or another speech is next.
 - A cut of several lines, a section, a synopsis or a page break will do for the blank line above a heading or a speech.
 - There's a title page if the script starts with Title:, Credit:, Author:, Authors:, Source:, Draft date: or Contact:, leaving aside notes and cuts. It ends at a blank line, or at one that begins as a heading does and isn't indented under its key.
-- A scene starts at a line that begins with INT, EXT, EST, INT/EXT or I/E, or with one full stop. The line has to start a paragraph or be in capitals, apart from what's in parentheses. Anything above the first scene is part of it, including whoever speaks there.
+- A scene starts at a line that begins with INT, EXT, EST, INT/EXT or I/E, or with one full stop and then a letter or a digit. Quotation marks and apostrophes, straight or curly, and opening parentheses may come between those two. The line has to start a paragraph or be in capitals, apart from what's in parentheses. Anything above the first scene is part of it, including whoever speaks there.
 - A heading or a speaker's line is read and printed without each `*` and `_`, unless it's between two letters or digits, as in `GUARD_2`. In action and dialogue, those marks take space like any others.
 - In a heading or a speaker's line, emphasis on words that a slash joins, as in `**MARA**/**TOM**`, neither starts nor ends a cut. But `MARA/*TOM*/IDA` holds a cut, and `MARA /*TOM*` starts one.
 - A scene's number is the one in its heading, as in `#12A#`, or else its place in the script. A script is refused if two scenes have the same number, or if it has no scenes.

@@ -17,7 +17,7 @@ DIALOGUE_WIDTH = 35
 PARENTHETICAL_WIDTH = 25
 
 SETTING = re.compile(r"(?:(?:INT|EXT)\.? ?/ ?(?:INT|EXT)|I/E|INT|EXT|EST)[.\s]", re.IGNORECASE)
-FORCED_HEADING = re.compile(r"\.[^\W_]")
+FORCED_HEADING = re.compile(r"""\.["“”„‟'‘’‚‛(]*[^\W_]""")
 SCENE_NUMBER = re.compile(r"#([\w.-]+)#$")
 DASH = r"(?:--?|–|—)"
 HEADING_DASH = re.compile(rf"(?:^| ){DASH} ")
