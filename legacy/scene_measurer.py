@@ -32,7 +32,9 @@ MAC = re.compile(r"\bMa?c(?=[^\W\d_])")  # As in McCOY.
 
 # From here to ENDING, \0 is the mask over a parenthesis and its contents.
 PARENTHESES = re.compile(r" ?\0[ \0]*")
-PARENTHESES_BEFORE_MARK = re.compile(r"""(?<![-–— \0])[ \0]*\0(?=[,.;:!?/'’"”]|[-–—]+\w)""")
+PARENTHESES_BEFORE_MARK = re.compile(r"""
+    (?<![-–— \0]) [ \0]*\0 (?= [,.;:!?/] | ['’"”]S?(?!\w) | [-–—]+\w )
+""", re.VERBOSE)
 PARENTHESES_BEFORE_NAME = re.compile(r"^[ \0]+(?=\w)")
 PARENTHESES_AS_PLACE = re.compile(
     rf"(?:[ \0]*{SETTING.pattern} ?)?(?:{DASH} )?(?P<place>\0(?:[ \0]*\0)?)"

@@ -112,6 +112,8 @@ test "a parenthesis leaves no dash behind, and stays if there's no other place" 
     ("INT. CAR - (MOVING).", "CAR"),
     ("INT. CAR (MOVING)- BACK SEAT", "CAR"),
     ("INT. AL (OLD)'S DRIVE (OLD)-IN", "AL'S DRIVE-IN"),
+    ("INT (DREAM)'70S DINER", "'70S DINER"),
+    (`INT (DREAM)"THE PIT (EMPTY)"`, `"THE PIT"`),
     ("INT. ??? (DREAM)", "???"),
     ("EXT. -NIGHT (DREAM)", "-NIGHT"),
     ("INT. (UNKNOWN)", "(UNKNOWN)"),
