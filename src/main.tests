@@ -1038,3 +1038,13 @@ test "a forced heading may start with a quotation mark or a parenthesis" with sc
     }
   })
 }
+
+const second_calendar = "--calendar: only one calendar can be given (see --help)"
+
+test "a second calendar is refused" with scenarios {
+  with_script("EXT. PIER - DAY\n\n{speech("TOM")}", () => {
+    scenarios.write_file("cast", "shoot: 2027-03-01 to 2027-03-31\nactor TOM: not Mon\n")
+    scenarios.write_file("crew", march)
+    expect run_command("script -c cast --calendar crew") == stopped(2, second_calendar)
+  })
+}
