@@ -1048,3 +1048,66 @@ test "a second calendar is refused" with scenarios {
     expect run_command("script -c cast --calendar crew") == stopped(2, second_calendar)
   })
 }
+
+table CalendarOption | typed: Str {
+  short              | "-c "
+  short_joined       | "-c"
+  long               | "--calendar "
+  long_joined        | "--calendar="
+}
+
+// The calendar in the file of this name keeps TOM to that weekday.
+type FreeDay = tue | wed
+type Argument = calendar(CalendarOption, FreeDay) | target(SmallTarget)
+type Arguments = List<Argument> where it.size <= 4
+
+test "no calendar is ignored, and the last target counts" (arguments: Arguments) with scenarios {
+  var line = "", free_days = List<FreeDay>(), target = "5"
+  for argument in arguments {
+    match argument {
+      :calendar(option, day) => {
+        line.add(" {option.typed}{day.name}")
+        free_days.push(day)
+      }
+      :target(length) => {
+        target = lengths.format(length)
+        line.add(" --target \"{target}\"")
+      }
+    }
+  }
+
+  with_script("EXT. PIER - DAY\n\n{speech("TOM")}", () => {
+    for day in FreeDay.all {
+      scenarios.write_file(day.name, "{march}actor TOM: only {day.name}")
+    }
+
+    outcome = run_command("script{line}")
+    if free_days.size > 1 {
+      expect outcome == stopped(2, second_calendar)
+      expect run_command("missing{line}") == outcome  // The script isn't read.
+      return
+    }
+
+    expect outcome.exit_code == 0 and outcome.stdout.contains("\nDaily target: {target}\n")
+    for day in free_days {
+      expect outcome.stdout.lower_ascii().starts_with("day 1, {day.name} ")
+    }
+  })
+}
+
+test "the help doesn't say that a calendar can be repeated" with scenarios {
+  with_script(one_page, () => {
+    expect run_command(each("--help", "-h")) == CommandResult {
+      stdout: """
+        usage: eighths [options] SCRIPT
+        Measures a screenplay's scenes in eighths of a page, and prints a strip board of shooting days.
+          SCRIPT               a screenplay in plain text (Fountain)
+          -t, --target PAGES   pages to shoot in a day (5 by default)
+          -c, --calendar FILE  the shoot's dates, and when actors and locations can be had
+          --together LIST      scenes to shoot on one day, such as 3,12A (can be repeated)
+          -h, --help
+
+        """,
+    }
+  })
+}
