@@ -22,6 +22,7 @@
 15. Whenever I get a board, the scenes of each `--together` list are on one day.
 16. If my board already has each list on one day, `--together` changes nothing.
 17. Adding a parenthesis after a speaker's name, or after a location's, never loses a speaker or changes the location.
+18. No calendar that I give is ignored.
 
 ## Other rules
 - The page total is the measurer's own: the lines of the laid-out script over the lines on a page.
@@ -59,6 +60,7 @@
 - If any list isn't on one day already, the whole board is planned again, so other days may change too. A list's day is filled from its own locations first, taken in script order, and then like any other.
 - On a board that's planned again, a list's day has its strips in script order, but with each location's together. Days go in script order, but with those that start at one location together.
 - Byte-order marks, direction marks, zero-width spaces and soft hyphens are left out, wherever they are. On the board, a control character from the script is shown as U+FFFD.
+- Giving `-c` or `--calendar` more than once, even for the same file, exits with 2 before the script is read. A second `--target` replaces the first.
 - The calendar is read after the counts are checked and warned of. So a refused script exits with 1 whatever its calendar holds, and a refused calendar still gets the warnings.
 - A calendar is UTF-8 text, and only its first wrong line is reported. Skipped lines count in the numbering. Extra spaces don't matter, even before a `#`, and the invisible marks that are left out of a script are left out here too. A `#` later in a line isn't a comment.
 - `shoot` takes one range, even for one date, and its 1,000 dates include those that are off. A list can't be empty or have an empty item. A weekday is just its three letters.

@@ -16,16 +16,19 @@ import ./together { BadList }
 data Options {
   script: cli.File,  // a screenplay in plain text (Fountain)
   target: Target = Target { length: 5 * lengths.eighths_per_page },  // pages to shoot in a day
-  calendar: cli.File?,  // the shoot's dates, and when actors and locations can be had
+  calendars: Calendars,  // the shoot's dates, and when actors and locations can be had
   together: List<cli.AnyText>,  // scenes to shoot on one day, such as 3,12A
 }
 
 Options is cli.Cli {
   script as "SCRIPT",
   target as "-t --target PAGES",
-  calendar as "-c --calendar FILE",
+  calendars as "-c --calendar FILE",
   together as "--together LIST"
 }
+
+// As a `cli.File?`, a second calendar would silently replace the first.
+type Calendars = List<cli.File> where it.size <= 1, "only one calendar can be given"
 
 data Target { length: Eighths }
 
@@ -49,7 +52,7 @@ Target is FromText {
 }
 
 // The only other thing that's printed on standard output is the command's help.
-claim never uses Stdout except [run, cli.read, cli.report]
+claim never uses Stdout except [run, cli.read, cli.report, print_help]
 
 fn run(options: Options) {
   // The measurer is given the file's text, and the counts that are checked are its own.
@@ -87,22 +90,25 @@ fn run(options: Options) {
   }
 
   claim before io.write_stdout(output) {
-    if options.calendar is none {
+    if options.calendars.is_empty() {
       last board.strip_board returned text and text == output
     } else {
       last board.dated_board returned text and text == output
     }
   }
 
+  // There's no board unless as many calendars were read as were given.
+  claim if succeeds { calendar_file.parse.calls.size == options.calendars.size }
+
   claim never uses Stdout except [io.write_stdout]
-  claim if options.calendar is none {
+  claim if options.calendars.is_empty() {
     io.read_text.calls.size <= 1
       and calendar_file.parse never called
       and board.dated_board never called
   }
 
   claim if succeeds {
-    if options.calendar is none {
+    if options.calendars.is_empty() {
       last board.strip_board returned text and io.printed() == text.bytes
     } else {
       last board.dated_board returned text and io.printed() == text.bytes
@@ -128,7 +134,7 @@ fn run(options: Options) {
   if not warned.is_empty() { io.print_error(warned.join("\n")) }
 
   together.check_numbers(lists, accepted.scenes)
-  output = if options.calendar is some(file) {
+  output = if options.calendars is [file] {
     calendar = calendar_file.parse(io.read_text(file.path()), accepted.scenes)
     board.dated_board(accepted, options.target.length, calendar, lists)
   } else {
@@ -241,12 +247,22 @@ fn stop(exit_code: u8, message: Str) -> u8 {
   exit_code
 }
 
+// std/cli says of every list that it can be repeated, which isn't so of `Calendars`.
+fn print_help(help: [LogLine]) {
+  for line in help {
+    text = line.unquoted()
+    is_calendar = text.contains("--calendar")
+    Console.print(if is_calendar { text.trim_suffix(" (can be repeated)") } else { text })
+  }
+}
+
 fn main() -> u8 {
   claim before run(options) {
     last cli.read<Options> returned given and identical(given, options)
   }
 
   claim cli.read<Options> called
+  claim if print_help called { run never called }
   claim after cli.read<Options>(_, _, _, _, _) returned _ { run called }
   claim if run called { (result == 0) == (run returned _) }
 
@@ -271,7 +287,12 @@ fn main() -> u8 {
     }
   }
 
-  options = cli.read<Options>("eighths") catch e { return cli.report(e) }
+  options = cli.read<Options>("eighths", prints_help: false) catch e {
+    if e.reason is not :help { return cli.report(e) }
+    print_help(e.help)
+    return 0
+  }
+
   run(options) catch failure {
     return match failure {
       Refusal(refusal) => stop(1, explanation(refusal))
