@@ -1,8 +1,8 @@
 # Notes
 
 ## Open questions about the spec
-- **May `--together` split a location that fits in one day?** The ticket doesn't say so, and rule 8 stands. So a listed scene brings the rest of such a location with it, and if that's over the target, there's no board, even if the listed scenes alone would fit.
-- **Is `1,2,1` a list?** I read "different" as ruling out any repeat, which is likely a slip for another number. So it's refused.
+- **Is `INT. (UNKNOWN) (DREAM)` at (UNKNOWN)?** The ticket says that a location that's nothing but parentheses stays as it is, and also that adding one never changes a location (rule 17). I took the first as an exception to the second, so it's a place of its own.
+- **Should a comma after a bare V.O. divide names?** The ticket only says so of a comma right after a parenthesis. So `MARA V.O., TOM` is still one actor, and so is `MARA (CONT'D) V.O., TOM`, which a calendar's lines for MARA and TOM both miss.
 
 ## Rules that must always hold
 1. I never get a board unless every scene has at least one eighth, and the counts add up exactly to the script's page total, rounded up to the next eighth.
@@ -12,8 +12,8 @@
 5. A day's printed total is the sum of its scenes' eighths.
 6. No day is over my target, unless it's one scene that's longer than the target by itself.
 7. A day's cast is everyone who speaks in its scenes, and nobody else.
-8. A location that fits in one day is never split.
-9. Bold, italics or underlining on a heading or a speaker's name never changes my board, unless it's written as a cut is.
+8. A location that fits in one day is never split, even by `--together`.
+9. Bold, italics or underlining on a heading or a speaker's name never changes my board, unless it's written as a cut is, or the name starts with # or =.
 10. Adding an omitted scene with an unused number never changes a fully numbered script's board.
 11. When the counts are accepted, I'm warned of each scene that's counted as less than it runs, and of no other.
 12. No day is on a date that my calendar rules out, for the crew, its cast or its locations, and no date has two days.
@@ -27,10 +27,10 @@
 ## Other rules
 - The page total is the measurer's own: the lines of the laid-out script over the lines on a page.
 - A page has 55 lines. Action wraps at 61 characters, dialogue at 35 and parentheticals at 25, with one blank line between paragraphs. Dual dialogue counts as one speech after the other. An accented letter is one character.
-- The title page, notes, cut passages, sections, synopses and forced page breaks take no space. A note or a cut that's never closed counts as ordinary text. So does a line such as "#1 fan" or "=)", unless it starts a paragraph.
+- The title page, notes, cut passages, sections, synopses and forced page breaks take no space. A note or a cut that's never closed counts as ordinary text. So does a line such as "#1 fan" or "=)", unless it starts a paragraph. There it's a section or a synopsis, so the speaker `#1 FAN` isn't cast, though `@#1 FAN` and `**#1 FAN**` are.
 - A `/*` outside a note starts a cut, which runs to the next `*/`, taking any scenes between them. A line that starts with # or = and then a space is a section or a synopsis, even in dialogue. Neither gives a warning.
-- A line of exactly two spaces keeps a note going, and a speech too unless a heading or another speech is next.
-- A cut of several lines, a section, a synopsis or a page break will do for the blank line above a heading or a speech.
+- A line of exactly two spaces keeps a note going, and a speech too unless a heading or another speech is next. Two in a row end a speech, and the rest is action. One right below a speaker's line ends it too, and then nobody is cast.
+- A cut of several lines, a section, a synopsis or a page break will do for the blank line above a heading or a speech. But if the paragraph above is one line that could be a speaker's, such as SILENCE., it's cast, and the speech below is read as its dialogue.
 - There's a title page if the script starts with Title:, Credit:, Author:, Authors:, Source:, Draft date: or Contact:, leaving aside notes and cuts. It ends at a blank line, or at one that begins as a heading does and isn't indented under its key.
 - A scene starts at a line that begins with INT, EXT, EST, INT/EXT or I/E, or with one full stop and then a letter or a digit. Quotation marks and apostrophes, straight or curly, and opening parentheses may come between those two. The line has to start a paragraph or be in capitals, apart from what's in parentheses. Anything above the first scene is part of it, including whoever speaks there.
 - A heading or a speaker's line is read and printed without each `*` and `_`, unless it's between two letters or digits, as in `GUARD_2`. In action and dialogue, those marks take space like any others.
@@ -40,7 +40,7 @@
 - A location is what follows INT or EXT in the heading, up to the next dash with spaces around it. So INT. HOUSE - KITCHEN - DAY and EXT - HOUSE - NIGHT are one location. Locations and speakers are written in capitals, with straight apostrophes.
 - Parentheses and their contents are no part of a location, and are left out before a dash or a time of day is looked for. A location that's nothing else stays as it is, as in INT. (UNKNOWN) - DAY, and so does a parenthesis that's never closed.
 - A heading's last word is no part of its location if it's DAY, NIGHT, DAWN, DUSK, MORNING, AFTERNOON, EVENING, CONTINUOUS or LATER, and it follows a full stop, a comma or a dash, with or without spaces. That mark goes with it, and so does a full stop after it, unless no location would be left. Strips show the whole heading.
-- A scene's cast is whoever speaks in it, voice-overs included. Someone who is only in the action isn't listed. A speaker's line starts with @, or is all in capitals apart from what's in parentheses.
+- A scene's cast is whoever speaks in it, voice-overs included. Someone who is only in the action isn't listed. A speaker's line is the first of its paragraph. It starts with @, or is all in capitals apart from what's in parentheses.
 - A speaker's line is read without its parentheses and their contents, wherever they stand and however they're nested. So COP (FEMALE) #1 is COP #1, and (MORE) is nobody. Punctuation alone after one is dropped, and one that's never closed holds the rest of the line.
 - Where a parenthesis is left out, one space stays between the words on each side of it, even if none was typed. None stays before a mark such as a comma, as in AL (OLD)'S.
 - A word that begins Mc or Mac and goes on in capitals counts as capitals, in a speaker's line and in a heading. McCOY is listed as MCCOY.
@@ -54,11 +54,11 @@
 - A day may reach the target exactly. A scene that's longer than the target gets a day of its own, marked as over the target.
 - Small locations share a day for as long as they fit under the target, however many there are.
 - A day is filled with whatever fits and calls the fewest extra actors, from its own location first. Day and night scenes may share a day.
-- A `--together` list has two or more scene numbers, with commas between them, and none empty or repeated. Spaces around a number don't matter, but its case does. A malformed list exits with 2 before the script is read.
+- A `--together` list has two or more scene numbers, with commas between them, and none empty or repeated, so `1,2,1` is malformed. Spaces around a number don't matter, but its case does. A malformed list exits with 2 before the script is read.
 - A listed number that isn't on the board, such as an omitted scene's, exits with 2. That's checked after the counts and before the calendar. Whether the lists fit in a day is checked after the calendar is read.
 - Lists that share a scene, or a location that fits in one day, are on one day. If that day would be over the target, the command exits with 1. For each such day it gives the length, the listed scenes and any location that had to be kept whole.
 - If any list isn't on one day already, the whole board is planned again, so other days may change too. A list's day is filled from its own locations first, taken in script order, and then like any other.
-- On a board that's planned again, a list's day has its strips in script order, but with each location's together. Days go in script order, but with those that start at one location together.
+- On a board that's planned again, a list's day has its strips in script order, but with each location's together. Days are begun in script order, but with those begun at one location together. A list's day may then be filled with an earlier scene, or one from elsewhere, that becomes its first strip. So the days' first strips needn't be in that order.
 - Byte-order marks, direction marks, zero-width spaces and soft hyphens are left out, wherever they are. On the board, a control character from the script is shown as U+FFFD.
 - Giving `-c` or `--calendar` more than once, even for the same file, exits with 2 before the script is read. A second `--target` replaces the first.
 - The calendar is read after the counts are checked and warned of. So a refused script exits with 1 whatever its calendar holds, and a refused calendar still gets the warnings.

@@ -254,10 +254,20 @@ test "a mark at the start of a line overrules a wrong guess" {
     ("@AC/DC\nHi.", "A: AC/DC"),
     ("AL\n# 1 fan", "A: "),
     ("AL\n!# 1 fan", "A: AL"),
+    ("#1 FAN\nHi.", "A: "),
+    ("@#1 FAN\nHi.", "A: #1 FAN"),
+    ("SILENCE.\n===\nAL\nHi.", "A: SILENCE."),
+    ("!SILENCE.\n===\nAL\nHi.", "A: AL"),
   )
 
   scenes = scenes_of("INT. A\n\n{text}")
   expect scenes.map(scene => "{scene.location}: {scene.cast.join(" + ")}").join("; ") == summary
+}
+
+test "right below text, a mark only forces a heading in capitals" {
+  line = each(".The Roof", "@Mara", "@MARA")
+  expect scenes_of("INT. A\n\nRain.\n{line}\nHi.") == scenes_of("INT. A\n\nRain.\nMore rain.\nHi.")
+  expect scenes_of("INT. A\n\nRain.\n.THE ROOF").size == 2
 }
 
 test "dialogue may start with # or =" {
@@ -295,6 +305,11 @@ test "a line of two spaces keeps a speech or a note going" {
   expect lines_of("INT. A\n\nAL\nWell.\n  \n{"x".repeat(36)}") == [7]
   expect lines_of("INT. A\n\nAL\nWell.\n===\n  \n{"x".repeat(36)}") == [7]
   expect scenes_of("INT. A\n\n[[Was:\n  \nINT. OLD\nIDA\nGone.]]") == scenes_of("INT. A")
+}
+
+test "two lines of two spaces end a speech, and so does one right below its cue" {
+  expect lines_of("INT. A\n\nAL\nWell.\n  \n  \n{"x".repeat(36)}") == [6]
+  expect scenes_of("INT. A\n\nAL\n  \nWell.")[0].cast.is_empty()
 }
 
 test "a cue below a line of two spaces starts another speech" {
