@@ -22,6 +22,18 @@ awk '$2 == "INT." { print $1 }' board | sort -n | diff expected -
 test "$(wc -l < long.fountain)" -eq 114910
 grep -qx 'Script pages: 2089 3/8' board
 
+# A heading or a speaker's line may hold any number of parentheses, nested or not, or of extensions.
+python3 - > asides.fountain <<'PYTHON'
+many = 50_000
+print(f"INT. CAR{' (A)' * many} PARK {'(' * many}{')' * many} - DAY\n")
+print(f"AL{' (A),' * many} BO\nHello.\n")
+print(f"CY{', V.O.' * many} AND DI{' O.S.' * many}\nHello.")
+PYTHON
+
+"$PROGRAM" asides.fountain > board
+grep -qx 'DAY 1: CAR PARK' board
+grep -qx '  Cast: AL, BO, CY, DI' board
+
 # Two scenes can't share one eighth.
 printf 'INT. BARN\n\nEXT. PIER\n' > short.fountain
 code=0
