@@ -1,9 +1,5 @@
 # Notes
 
-## Open questions about the spec
-- **Is `INT. (UNKNOWN) (DREAM)` at (UNKNOWN)?** The ticket says that a location that's nothing but parentheses stays as it is, and also that adding one never changes a location (rule 17). I took the first as an exception to the second, so it's a place of its own.
-- **Should a comma after a bare V.O. divide names?** The ticket only says so of a comma right after a parenthesis. So `MARA V.O., TOM` is still one actor, and so is `MARA (CONT'D) V.O., TOM`, which a calendar's lines for MARA and TOM both miss.
-
 ## Rules that must always hold
 1. I never get a board unless every scene has at least one eighth, and the counts add up exactly to the script's page total, rounded up to the next eighth.
 2. When the counts are refused, I'm told which scenes to look at.
@@ -21,7 +17,7 @@
 14. If any order of the days fits my calendar, I get a board, and no order finishes earlier.
 15. Whenever I get a board, the scenes of each `--together` list are on one day.
 16. If my board already has each list on one day, `--together` changes nothing.
-17. Adding a parenthesis after a speaker's name, or after a location's, never loses a speaker or changes the location.
+17. Adding a parenthesis after a speaker's name, or after a location's, never loses a speaker or changes the location, unless the location is nothing but parentheses: `INT. (UNKNOWN) (DREAM)` isn't at (UNKNOWN).
 18. No calendar that I give is ignored.
 
 ## Other rules
