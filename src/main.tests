@@ -2,9 +2,7 @@
 import server/scenarios { CommandResult, run_command, start_command }
 import ./drafts { Draft }
 import ./measurer { Measurer, Scene }
-
-// Two scenes of half a page each.
-const one_page = "INT. BARN\n\n{"Rain.\n".repeat(25)}\nEXT. PIER\n\nAL\n{"Wait.\n".repeat(24)}"
+import ./passages { exchange, montage, one_page, rain, speech }
 
 fn with_script(script: [u8], scene: fn()) {
   scenarios.run(main, autostart: false, files: [("script", script)], scene)
@@ -13,9 +11,6 @@ fn with_script(script: [u8], scene: fn()) {
 fn stopped(exit_code: u8, message: Str) -> CommandResult {
   CommandResult { exit_code, stderr: "eighths: {message}\n" }
 }
-
-// This many paragraphs of action, of one line each.
-fn rain(paragraphs: Size) -> Text { "Rain falls on the roof.\n\n".repeat(paragraphs) }
 
 test "the target is five pages unless another is given" with scenarios {
   with_script(one_page, () => {
@@ -62,9 +57,6 @@ test "more scenes than eighths stops the command, and the short ones are named" 
       """)
   })
 }
-
-// Each of these scenes is too short to fill the eighth that it gets.
-fn montage(scenes: Size) -> Text { "EXT. ROAD - DAY\n\nRain.\n\n".repeat(scenes) }
 
 test "a scene that's counted as less than it runs gets a warning" with scenarios {
   with_script("INT. HALL - DAY\n\n{rain(27)}{montage(6)}", () => {
@@ -642,12 +634,6 @@ test "a calendar's names and lines may be typed in any way" with scenarios {
   })
 }
 
-// A scene of about a quarter of a page.
-fn exchange(heading: Str, first: Str = "MARA", second: Str = "TOM") -> Text {
-  "{heading}\n\nRain falls.\n\n{first}\nWe should go now.\n\n{second}\nWe should go now.\n\n"
-    + "They wait.\n\nThey wait.\n\n"
-}
-
 fn three_places() -> Text {
   exchange("EXT. PIER - DAY") + exchange("INT. CAFE - DAY") + exchange("EXT. ROOF - DAY", "IDA")
 }
@@ -844,16 +830,13 @@ test "a number that isn't on the board is quoted, even if it's an omitted scene'
   })
 }
 
-fn speech(cue: Str) -> Text { "{cue}\nWe should go now.\n\n" }
-fn waiting(paragraphs: Size) -> Text { "They wait.\n\n".repeat(paragraphs) }
-
 const march = "shoot: 2027-03-01 to 2027-03-31\noff: Sat, Sun\n"
 
 test "a calendar covers a speaker with V.O. or CONT'D after their name" with scenarios {
   script = "EXT. PIER - DAY\n\n"
     + "{speech("MARA CONT'D")}{speech("MARA V.O., O.S.")}{speech("MARA (V.O.) CONT’D")}"
-    + "INT. CAFE - DAY\n\n{speech("MARA, V.O. AND TOM")}{speech("IDA V.O. / O.S.")}{waiting(2)}"
-    + "EXT. ROOF - DAY\n\n{speech("O.C. SMITH")}{speech("O.C.")}{waiting(2)}"
+    + "INT. CAFE - DAY\n\n{speech("MARA, V.O. AND TOM")}{speech("IDA V.O. / O.S.")}{rain(2)}"
+    + "EXT. ROOF - DAY\n\n{speech("O.C. SMITH")}{speech("O.C.")}{rain(2)}"
 
   expect_with_calendar(script, "{march}actor MARA: not Mon\n", CommandResult {
     stdout: """
@@ -890,8 +873,8 @@ test "a calendar covers a speaker with V.O. or CONT'D after their name" with sce
 }
 
 test "a calendar covers a speaker whose name follows a parenthesis" with scenarios {
-  script = "EXT. PIER - DAY\n\n{rain(1)}{speech("MARA (V.O.), TOM (O.S.)")}{waiting(4)}"
-    + "INT. CAFE - DAY\n\n{rain(1)}{speech("(YOUNG) MARA")}{waiting(3)}"
+  script = "EXT. PIER - DAY\n\n{rain(1)}{speech("MARA (V.O.), TOM (O.S.)")}{rain(4)}"
+    + "INT. CAFE - DAY\n\n{rain(1)}{speech("(YOUNG) MARA")}{rain(3)}"
 
   expect_with_calendar(script, "{march}actor TOM: not Mon\n", CommandResult {
     stdout: """
@@ -945,7 +928,7 @@ test "a name goes on after a parenthesis, and a comma there starts another" with
 
 test "a calendar covers a location whose heading has a parenthesis" with scenarios {
   script = "INT. CAR (MOVING) - DAY\n\n{speech("MARA")}"
-    + "INT. CAFE - DAY\n\n{rain(1)}{speech("IDA")}{waiting(6)}"
+    + "INT. CAFE - DAY\n\n{rain(1)}{speech("IDA")}{rain(6)}"
     + "INT. CAR--NIGHT (FLASHBACK)\n\n{speech("TOM")}"
     + "EXT. CAR (PARKED - ENGINE ON) - DAY\n\n{speech("MARA")}"
 
@@ -983,7 +966,7 @@ test "a calendar covers a location whose heading has a parenthesis" with scenari
 
 test "a location only keeps a parenthesis that's all of it, or is never closed" with scenarios {
   script = ["INT. (UNKNOWN) - DAY", "INT. CAR (MOVING - DAY", "EXT. OLD (DISUSED) MILL - DAY"]
-    .map(heading => "{heading}\n\n{speech("MARA")}{waiting(2)}")
+    .map(heading => "{heading}\n\n{speech("MARA")}{rain(2)}")
     .join("")
 
   with_script("{script}EXT. OLD MILL - NIGHT\n\n{speech("MARA")}", () => {
@@ -1016,7 +999,7 @@ test "a forced heading may start with a quotation mark or a parenthesis" with sc
 
   script =
     "INT. CAFE - DAY\n\n{speech("MARA")}...and then it rains.\n\n. . . and then it stops.\n\n"
-      + forced.map(((heading, cue)) => "{heading}\n\n{speech(cue)}{waiting(2)}").join("")
+      + forced.map(((heading, cue)) => "{heading}\n\n{speech(cue)}{rain(2)}").join("")
 
   with_script(script, () => {
     expect run_command("script --target 5") == CommandResult {
