@@ -1,8 +1,8 @@
-// These tests run the real main and the real Python on a simulated machine.
+// These tests run the real main and the real Python on a simulated machine. So do those in
+// command/, which has a file for each of the command's features.
 import server/scenarios { CommandResult, run_command, start_command }
 import ./drafts { Draft }
-import ./measurer { Measurer, Scene }
-import ./passages { montage, one_page, rain, speech }
+import ./passages { one_page }
 
 pub fn with_script(script: [u8], scene: fn()) {
   scenarios.run(main, autostart: false, files: [("script", script)], scene)
@@ -11,6 +11,10 @@ pub fn with_script(script: [u8], scene: fn()) {
 pub fn stopped(exit_code: u8, message: Str) -> CommandResult {
   CommandResult { exit_code, stderr: "eighths: {message}\n" }
 }
+
+pub type SmallTarget = Int where 1 <= it <= 16
+
+// The options.
 
 test "the target is five pages unless another is given" with scenarios {
   with_script(one_page, () => {
@@ -33,12 +37,6 @@ test "the target is five pages unless another is given" with scenarios {
   })
 }
 
-test "the help gives the default target as a length" with scenarios {
-  with_script(one_page, () => {
-    expect run_command("--help").stdout.contains("pages to shoot in a day (5 by default)")
-  })
-}
-
 test "a target that isn't a length is refused" with scenarios {
   target = each("0", "4.5", "1/3", "99999999999999999999")
   with_script(one_page, () => {
@@ -48,85 +46,30 @@ test "a target that isn't a length is refused" with scenarios {
   })
 }
 
-test "more scenes than eighths stops the command, and the short ones are named" with scenarios {
-  with_script("INT. A\n\nINT. B\n\n{"Rain.\n".repeat(5)}\nINT. C", () => {
-    expect run_command("script") == stopped(1, """
-      the counts add up to more than the script's page total of 1/4. These scenes are involved:
-        scene 1, INT. A: 2 lines, counted as 1/8
-        scene 3, INT. C: 1 line, counted as 1/8
-      """)
+test "the help gives the default target as a length" with scenarios {
+  with_script(one_page, () => {
+    expect run_command("--help").stdout.contains("pages to shoot in a day (5 by default)")
   })
 }
 
-test "a scene that's counted as less than it runs gets a warning" with scenarios {
-  with_script("INT. HALL - DAY\n\n{rain(27)}{montage(6)}", () => {
-    expect run_command("script") == CommandResult {
+test "the help doesn't say that a calendar can be repeated" with scenarios {
+  with_script(one_page, () => {
+    expect run_command(each("--help", "-h")) == CommandResult {
       stdout: """
-        DAY 1: HALL, ROAD
-          1  INT. HALL - DAY  3/4
-          2  EXT. ROAD - DAY  1/8
-          3  EXT. ROAD - DAY  1/8
-          4  EXT. ROAD - DAY  1/8
-          5  EXT. ROAD - DAY  1/8
-          6  EXT. ROAD - DAY  1/8
-          7  EXT. ROAD - DAY  1/8
-          Pages: 1 1/2
-
-        7 scenes in 1 day
-        Daily target: 5
-        Script pages: 1 1/2
+        usage: eighths [options] SCRIPT
+        Measures a screenplay's scenes in eighths of a page, and prints a strip board of shooting days.
+          SCRIPT               a screenplay in plain text (Fountain)
+          -t, --target PAGES   pages to shoot in a day (5 by default)
+          -c, --calendar FILE  the shoot's dates, and when actors and locations can be had
+          --together LIST      scenes to shoot on one day, such as 3,12A (can be repeated)
+          -h, --help
 
         """,
-      stderr: "eighths: warning: scene 1, INT. HALL - DAY, runs 1 but is counted as 3/4\n",
     }
   })
 }
 
-test "warnings are in script order, and can't hold an escape code" with scenarios {
-  script = "INT. HALL #90#\n\n{rain(27)}INT. \x1b[31mBAR\n\n{rain(27)}INT. HALL #1#\n\n{rain(27)}"
-  with_script("{script}{montage(9)}", () => {
-    expect run_command("script").stderr == """
-      eighths: warning: scene 90, INT. HALL, runs 1 but is counted as 7/8
-      eighths: warning: scene 2, INT. \\x1b[31MBAR, runs 1 but is counted as 7/8
-      eighths: warning: scene 1, INT. HALL, runs 1 but is counted as 7/8
-
-      """
-  })
-}
-
-// Makes the measurer give this count for the first scene of `one_page`.
-fn miscount(eighths: Int) {
-  Measurer.scene.answer_next(Scene {
-    index: 0,
-    number: "1",
-    heading: "INT. BARN",
-    location: "BARN",
-    cast: [],
-    lines: 28,
-    eighths,
-  })
-}
-
-test "a count under one eighth stops the command" with scenarios {
-  (eighths, shown) = each((0, "0"), (-3, "less than 0"))
-  miscount(eighths)
-  with_script(one_page, () => {
-    expect run_command("script") == stopped(1, """
-      every scene needs at least one eighth, and these don't have it:
-        scene 1, INT. BARN: 28 lines, counted as {shown}
-      """)
-  })
-}
-
-test "a sum that's an eighth short stops the command" with scenarios {
-  miscount(3)
-  with_script(one_page, () => {
-    expect run_command("script") == stopped(1, """
-      the counts add up to less than the script's page total of 1. These scenes are involved:
-        scene 1, INT. BARN: 28 lines, counted as 3/8
-      """)
-  })
-}
+// Reading the file, and writing the board.
 
 test "a file that isn't a script is refused" with scenarios {
   with_script("Dear Ann,", () => {
@@ -151,6 +94,8 @@ test "a board that can't be written is reported" with scenarios {
   })
 }
 
+// Generated scripts.
+
 test "a damaged script gives a board or a message" (position: u16, new_byte: u8?) with scenarios {
   var script =
     copy "Title: A\n\n.B #1#\n\n/* c */ [[d]]\n@E (V.O.) ^\n(f)\ng\n\nINT. H - DAY\n\n!I".bytes
@@ -161,8 +106,6 @@ test "a damaged script gives a board or a message" (position: u16, new_byte: u8?
     expect outcome.exit_code <= 2 and outcome.stdout.is_empty() == (outcome.exit_code != 0)
   })
 }
-
-pub type SmallTarget = Int where 1 <= it <= 16
 
 test "a drawn script's board has each scene once, under its location and with its cast" (
   draft: Draft,
@@ -212,22 +155,5 @@ test "a drawn script's board has each scene once, under its location and with it
     expect outcome.stderr == scenes.map(scene => "{warnings.get(scene.number) else ""}").join("")
     expect script_sum == page_total
     expect outcome.stdout.ends_with("\nScript pages: {lengths.format(page_total)}\n")
-  })
-}
-
-test "the help doesn't say that a calendar can be repeated" with scenarios {
-  with_script(one_page, () => {
-    expect run_command(each("--help", "-h")) == CommandResult {
-      stdout: """
-        usage: eighths [options] SCRIPT
-        Measures a screenplay's scenes in eighths of a page, and prints a strip board of shooting days.
-          SCRIPT               a screenplay in plain text (Fountain)
-          -t, --target PAGES   pages to shoot in a day (5 by default)
-          -c, --calendar FILE  the shoot's dates, and when actors and locations can be had
-          --together LIST      scenes to shoot on one day, such as 3,12A (can be repeated)
-          -h, --help
-
-        """,
-    }
   })
 }
