@@ -2,7 +2,7 @@
 // command/, which has a file for each of the command's features.
 import server/scenarios { CommandResult, run_command, start_command }
 import ./drafts { Draft }
-import ./passages { one_page }
+import ./passages { one_page, rain, speech }
 
 pub fn with_script(script: [u8], scene: fn()) {
   scenarios.run(main, autostart: false, files: [("script", script)], scene)
@@ -34,6 +34,42 @@ test "the target is five pages unless another is given" with scenarios {
     }
 
     expect run_command("script --target 7/8").stdout.contains("in 2 days\nDaily target: 7/8\n")
+  })
+}
+
+test "the last target counts, and divides a long location by cast" with scenarios {
+  script = "INT. HOUSE - HALL - DAY\n\n{speech("MARA")}{rain(4)}"
+    + "INT. HOUSE - ATTIC - DAY\n\n{speech("TOM")}{rain(4)}"
+    + "EXT. PIER - NIGHT\n\n{speech("IDA")}{rain(15)}"
+    + "INT. HOUSE - HALL - NIGHT\n\n{speech("MARA")}{rain(4)}"
+    + "INT. HOUSE - ATTIC - NIGHT\n\n{speech("TOM")}{rain(5)}"
+
+  with_script(script, () => {
+    expect run_command("script -t 5 --target 4/8") == CommandResult {
+      stdout: """
+        DAY 1: HOUSE
+          1  INT. HOUSE - HALL - DAY     1/4  MARA
+          4  INT. HOUSE - HALL - NIGHT   1/4  MARA
+          Cast: MARA
+          Pages: 1/2
+
+        DAY 2: HOUSE
+          2  INT. HOUSE - ATTIC - DAY    1/4  TOM
+          5  INT. HOUSE - ATTIC - NIGHT  1/4  TOM
+          Cast: TOM
+          Pages: 1/2
+
+        DAY 3: PIER
+          3  EXT. PIER - NIGHT           5/8  IDA
+          Cast: IDA
+          Pages: 5/8 (one scene, over the target)
+
+        5 scenes in 3 days
+        Daily target: 1/2
+        Script pages: 1 5/8
+
+        """,
+    }
   })
 }
 

@@ -16,6 +16,17 @@ test "more scenes than eighths stops the command, and the short ones are named" 
   })
 }
 
+test "a heading with nothing below it is a scene, which can make the sum too high" with scenarios {
+  script = "INT. HALL - DAY\n\nINT. CAFE - DAY\n\n{"Rain.\n".repeat(5)}\nEXT. PIER - DAY\n"
+  with_script(script, () => {
+    expect run_command("script") == stopped(1, """
+      the counts add up to more than the script's page total of 1/4. These scenes are involved:
+        scene 1, INT. HALL - DAY: 2 lines, counted as 1/8
+        scene 3, EXT. PIER - DAY: 1 line, counted as 1/8
+      """)
+  })
+}
+
 // Makes the measurer give this count for the first scene of `one_page`.
 fn miscount(eighths: Int) {
   Measurer.scene.answer_next(Scene {

@@ -116,6 +116,39 @@ test "a location only keeps a parenthesis that's all of it, or is never closed" 
   })
 }
 
+test "a location that's only parentheses keeps them all, and others keep none" with scenarios {
+  headings = [
+    "INT. (UNKNOWN) - DAY",
+    "INT. (UNKNOWN) (DREAM)",
+    "INT. AL (OLD)'S BAR - DAY",
+    "INT. CAR - (MOVING)",
+    "EXT - AL’S BAR - BACK DOOR - NIGHT",
+    "INT./EXT. CAR (PARKED), DUSK.",
+  ]
+
+  script = headings.map(heading => "{heading}\n\n{speech("MARA")}{rain(1)}").join("")
+  with_script(script, () => {
+    expect run_command("script") == CommandResult {
+      stdout: """
+        DAY 1: (UNKNOWN), (UNKNOWN) (DREAM), AL'S BAR, CAR
+          1  INT. (UNKNOWN) - DAY                1/8  MARA
+          2  INT. (UNKNOWN) (DREAM)              1/8  MARA
+          3  INT. AL (OLD)'S BAR - DAY           1/8  MARA
+          5  EXT - AL’S BAR - BACK DOOR - NIGHT  1/8  MARA
+          4  INT. CAR - (MOVING)                 1/8  MARA
+          6  INT./EXT. CAR (PARKED), DUSK.       1/8  MARA
+          Cast: MARA
+          Pages: 3/4
+
+        6 scenes in 1 day
+        Daily target: 5
+        Script pages: 3/4
+
+        """,
+    }
+  })
+}
+
 // Speakers.
 
 test "each speaker is called, and nobody else" with scenarios {
@@ -180,6 +213,80 @@ test "a name goes on after a parenthesis, and a comma there starts another" with
         3 scenes in 1 day
         Daily target: 5
         Script pages: 1/2
+
+        """,
+    }
+  })
+}
+
+test "the mark before a name or an extension decides who is cast" with scenarios {
+  script = "EXT. PIER - DAY\n\n{speech("MARA/O.C.")}{speech("MARA V.O./O.S.")}{rain(2)}"
+    + "INT. CAFE - DAY\n\n{speech("IDA & O.C.")}{speech("TOM (V.O.) / ???")}{rain(2)}"
+    + "EXT. ROOF - DAY\n\n{speech("MARA V.O., TOM")}{speech("@Al (O.S.), Jr.")}{rain(1)}"
+    + "EXT. YARD - DAY\n\n{speech("SAL (V.O.):")}{speech("DEV (O.S.) CONT’D ^")}{rain(1)}"
+
+  with_script(script, () => {
+    expect run_command("script --target 1/4") == CommandResult {
+      stdout: """
+        DAY 1: PIER
+          1  EXT. PIER - DAY  1/4  MARA
+          Cast: MARA
+          Pages: 1/4
+
+        DAY 2: CAFE
+          2  INT. CAFE - DAY  1/4  ???, IDA, O.C., TOM
+          Cast: ???, IDA, O.C., TOM
+          Pages: 1/4
+
+        DAY 3: ROOF
+          3  EXT. ROOF - DAY  1/4  AL, JR., MARA V.O., TOM
+          Cast: AL, JR., MARA V.O., TOM
+          Pages: 1/4
+
+        DAY 4: YARD
+          4  EXT. YARD - DAY  1/8  DEV, SAL
+          Cast: DEV, SAL
+          Pages: 1/8
+
+        4 scenes in 4 days
+        Daily target: 1/4
+        Script pages: 7/8
+
+        """,
+    }
+  })
+}
+
+// Text that isn't printed.
+
+test "a title page, notes, cuts and sections add no scene, speaker or length" with scenarios {
+  script = [
+    "\u{feff}Title: Rain\nAuthor: Ann\nContact:\n    ext. 204",
+    "# Act one",
+    "= They meet.",
+    "IDA (V.O.)\nOnce.",
+    "EXT. PIER - DAY [[find a pier]]",
+    "MARA\n[[softer?]]\nWe should go now.",
+    "TOM ^\n(quietly)\nNot yet.",
+    "===",
+    "/*\nINT. BARN - DAY\n\nCOLE\nGone.\n*/",
+    "INT. CAFE - NIGHT",
+    "They wait.",
+    "IDA\nWell.\n  \nWe're closed.\n",
+  ].join("\n\n").replace("\n", "\r\n")
+
+  with_script(script, () => {
+    expect run_command("script") == CommandResult {
+      stdout: """
+        DAY 1: PIER, CAFE
+          1  EXT. PIER - DAY    1/4  IDA, MARA, TOM
+          2  INT. CAFE - NIGHT  1/8  IDA
+          Cast: IDA, MARA, TOM
+          Pages: 3/8
+
+        2 scenes in 1 day
+        Daily target: 5
+        Script pages: 3/8
 
         """,
     }

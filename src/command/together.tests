@@ -1,7 +1,7 @@
 // The whole command, with lists of scenes to shoot together.
 import server/scenarios { CommandResult, run_command }
 import /src/main { stopped, with_script }
-import /src/passages { exchange }
+import /src/passages { exchange, rain, speech }
 
 fn three_places() -> Text {
   exchange("EXT. PIER - DAY") + exchange("INT. CAFE - DAY") + exchange("EXT. ROOF - DAY", "IDA")
@@ -164,6 +164,20 @@ test "lists that add up to more than the target are refused" with scenarios {
     scenarios.write_file("dates", "shoot: 2027-03-01 to 2027-03-31")
     expect run_command("script --target 1/2 --together 1,2 --together 2,3 {calendar}")
       == stopped(1, message)
+  })
+}
+
+test "a list is refused if the rest of a location makes its day too long" with scenarios {
+  script = "EXT. PIER - DAY\n\n{speech("MARA")}{rain(4)}"
+    + "INT. CAFE - DAY\n\n{speech("IDA")}{rain(4)}"
+    + "EXT. PIER - NIGHT\n\n{speech("MARA")}{rain(5)}"
+
+  message = "these scenes can't be shot together, since their day would be 3/4, which is over the "
+    + "target of 1/2. That includes every scene at PIER, as a location that fits in one day is "
+    + "never split:\n  scene 1, EXT. PIER - DAY\n  scene 2, INT. CAFE - DAY"
+
+  with_script(script, () => {
+    expect run_command("script --target 1/2 --together 1,2") == stopped(1, message)
   })
 }
 
