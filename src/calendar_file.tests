@@ -26,6 +26,8 @@ test "lines come in any order and any case, among comments and blank lines" {
     == [1, 2, 6, 7, 10, 13, 14]
 }
 
+test "a lone CR doesn't end a line" { expect read("{shoot}# Days off\roff: Mon").off.is_empty() }
+
 test "several lines for one name add up" {
   calendar = read(
     "{shoot}actor MARA: not 2027-03-08\nActor mara: ONLY Mon\nactor Mara: only 2027-03-03, Fri\n"

@@ -84,6 +84,15 @@ test "a time of day is kept if it's all of the location, or isn't the heading's 
   expect scenes_of(heading)[0].location == location
 }
 
+test "a location runs to the first dash, and keeps a time of day that no mark sets off" {
+  expect scenes_of("INT. KITCHEN - SMITH HOUSE")[0].location == "KITCHEN"
+  expect scenes_of("INT. HOUSE DAY")[0].location == "HOUSE DAY"
+}
+
+test "a line that starts with its scene number is no heading" {
+  expect scenes_of("INT. A\n\n12 INT. HOUSE") == scenes_of("INT. A\n\nRain.")
+}
+
 test "parentheses change no location, wherever they stand" (
   setting: Setting,
   place: Place,
@@ -181,6 +190,8 @@ test "punctuation after a parenthesis is no part of a name, and divides only nam
     ("MARA & (OTHERS)", "MARA"),
     ("MARA & (OTHERS", "MARA"),
     ("TOM, JR. (O.S.),", "TOM, JR."),
+    ("TOM, JR. (O.S.)/", "JR. + TOM"),
+    ("TOM, JR. (O.S.)/CONT'D", "TOM, JR."),
     ("TOM, JR. (O.S.), CONT'D", "TOM, JR."),
     ("@Mara (V.O.)/(O.S.)", "MARA"),
   )
@@ -214,6 +225,8 @@ test "V.O. and the like are only left out at the end of a name" {
     ("MARA [V.O.]", "MARA [V.O.]"),
     ("MARA V.O", "MARA V.O"),
     ("MARA-V.O.", "MARA-V.O."),
+    ("MARA - CONT'D", "MARA -"),
+    ("MARA CONT‘D", "MARA"),
     ("MARA CONTD", "MARA CONTD"),
     ("MARA cont'd", ""),
   )
@@ -400,6 +413,11 @@ test "an indented line on the title page isn't a scene" {
   expect scenes_of("Title: Rain\nContact:\n{line}\n    555 0100\n\nINT. A") == scenes_of("INT. A")
 }
 
+test "a title page that starts with another key is counted as script" {
+  expect lines_of("Copyright: Ann\nTitle: Rain\n\nINT. A") == [4]
+  expect lines_of("Title: Rain\nCopyright: Ann\n\nINT. A") == [1]
+}
+
 test "notes and cuts in or above the title page take no space, and hold no scenes" {
   opening = each(
     "[[second draft]]\nTitle: Rain",
@@ -413,6 +431,14 @@ test "notes and cuts in or above the title page take no space, and hold no scene
 test "a byte-order mark and Windows line endings change nothing" {
   expect scenes_of("\u{feff}INT. A\r\n\r\nMARA\r\nHello.\r\n")
     == scenes_of("INT. A\n\nMARA\nHello.")
+}
+
+test "a NUL is left out, as a note is" {
+  expect scenes_of("I\x00NT. A\n\nA\x00L\n\x00\nHello.") == scenes_of("INT. A\n\nAL\nHello.")
+}
+
+test "lines that end CR CR LF have blank lines between them" {
+  expect scenes_of("INT. A\r\r\n\r\r\nAL\r\r\nHello.") == scenes_of("INT. A\n\nAL\n\nHello.")
 }
 
 test "an invisible mark doesn't hide a heading, or make two people of one" {
