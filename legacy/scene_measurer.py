@@ -16,72 +16,7 @@ ACTION_WIDTH = 61
 DIALOGUE_WIDTH = 35
 PARENTHETICAL_WIDTH = 25
 
-SETTING = re.compile(r"(?:(?:INT|EXT)\.? ?/ ?(?:INT|EXT)|I/E|INT|EXT|EST)[.\s]", re.IGNORECASE)
-FORCED_HEADING = re.compile(r"""\.["“”„‟'‘’‚‛(]*[^\W_]""")
 SCENE_NUMBER = re.compile(r"#([\w.-]+)#$")
-DASH = r"(?:--?|–|—)"
-HEADING_DASH = re.compile(rf"(?:^| ){DASH} ")
-TIME_OF_DAY = re.compile(
-    r" ?(?:[.,–—]|(?<!-)-+) ?(?:DAY|NIGHT|DAWN|DUSK|MORNING|AFTERNOON|EVENING|CONTINUOUS|LATER)\.?$"
-)
-EMPHASIS = re.compile(r"[*_]")
-OUTLINE = re.compile(r"(?:#+|=+)(?:\s|$)")  # A section, a synopsis or a page break.
-TITLE_KEY = re.compile(r"(?:title|credit|authors?|source|draft date|contact):", re.IGNORECASE)
-
-MAC = re.compile(r"\bMa?c(?=[^\W\d_])")  # As in McCOY.
-
-# From here to ENDING, \0 is the mask over a parenthesis and its contents.
-PARENTHESES = re.compile(r" ?\0[ \0]*")
-PARENTHESES_BEFORE_MARK = re.compile(r"""
-    (?<![-–— \0]) [ \0]*\0 (?= [,.;:!?/] | ['’"”]S?(?!\w) | [-–—]+\w )
-""", re.VERBOSE)
-PARENTHESES_BEFORE_NAME = re.compile(r"^[ \0]+(?=\w)")
-PARENTHESES_AS_PLACE = re.compile(
-    rf"(?:[ \0]*{SETTING.pattern} ?)?(?:{DASH} )?(?P<place>\0(?:[ \0]*\0)?)"
-)
-
-DUAL_MARK = re.compile(r" ?\^(?=[ \0]*$)")
-TRANSITION = re.compile(r"\w[^\w\0]*: ?(?:\0\W*)?$")  # CUT TO: is one, but MARA (V.O.): isn't.
-
-WORD_JOINER = re.compile(r"(?<=[ \0])(?:&|AND)(?=[ \0])")
-MARK_JOINER = re.compile(r"/|\0[^\w\0,]*,")  # A slash, or a comma after a parenthesis.
-LAST_SLASH = re.compile(r"/[^\w/]*$")  # It may be before a name with no letters, such as ???.
-
-# These extensions need no parentheses. The slash in V.O./O.S. isn't between two names.
-UNSEEN = r"(?:V\.O\.|O\.S\.|O\.C\.)"
-EXTENSION = re.compile(rf"(?:{UNSEEN}|CONT['‘]D)")
-SECOND_EXTENSION = re.compile(rf"(?<= {UNSEEN})(?:/{UNSEEN})+(?![ \0]*(?!AND )\w)")
-
-# What may follow a name, and is no part of it.
-ENDING = re.compile(rf"""(?:
-    (?<![ ,/]) [ ,/]+ (?:\0\W*)? {EXTENSION.pattern}  # An extension, after a space, comma or slash.
-    | [ ]? \0\W* {EXTENSION.pattern}?                 # Parentheses, and any punctuation after them.
-)+""", re.VERBOSE)
-
-# Byte-order marks, direction marks and line-break hints. Joiners stay, since they change letters.
-INVISIBLE = re.compile(r"[\ufeff\u200e\u200f\u061c\u202a-\u202e\u2066-\u2069\u200b\u2060\xad]")
-
-NOTE = re.compile(r"\[\[(?:(?!\n\n|\[\[).)*?\]\]", re.DOTALL)  # It ends within its paragraph.
-NOTE_OR_CUT = re.compile(rf"(?P<note>{NOTE.pattern})|/\*.*?\*/", re.DOTALL)
-
-# A cut within a line, or text with the same number of stars on each side.
-CUT_OR_STARRED = re.compile(r"""
-    (?P<cut> (?<!\*) /\* [^*]* \*/ (?!\*) )      # A/*B*/C is a cut, but *A*/*B*/*C* isn't.
-    | (?<![^\W_]|\*) (?<!\s/) (?<!^/)            # Any slash before it joins it to a word.
-      (?P<stars>\*+) [^\s*/] (?:[^*]*[^\s*/])? (?P=stars)
-      (?![^\W_]|\*) (?!/(?![\w*]))               # So does any slash after it.
-""", re.VERBOSE)
-
-# Hidden text is first replaced by one of these masks. No line of a script can hold a form feed.
-HIDDEN = "\0"
-HIDDEN_LINES = "\f"  # A cut that runs over several lines.
-MASK = re.compile(r"(?<= )[\0\f]+ |[\0\f]+")  # Between two spaces, it takes one of them with it.
-
-# This stands for lines that aren't printed, and may have been typed over a blank one.
-GAP = "\0"
-
-# Fountain's way to leave a line blank without ending a speech or a note.
-PAUSE = "  "
 
 
 class ScriptError(ValueError):
@@ -146,6 +81,18 @@ def measure(text):
     return Screenplay(scenes, lines)
 
 
+def _check_numbers(scenes):
+    """A crew knows a scene by its number, so two scenes can't share one."""
+    headings = {}
+    for scene in scenes:
+        if scene.number in headings:
+            raise ScriptError(
+                f"two scenes are numbered {scene.number}: "
+                f"{headings[scene.number]} and {scene.heading}"
+            )
+        headings[scene.number] = scene.heading
+
+
 def _share_out_eighths(scenes, total):
     """Gives each scene at least one eighth, and makes the counts add up to `total` if they can.
 
@@ -170,6 +117,30 @@ def _share_out_eighths(scenes, total):
             scenes[index].eighths += step
             missing -= step
             heapq.heappush(queue, turn(index))
+
+
+def _dialogue_height(line):
+    is_parenthetical = line.startswith("(") and line.endswith(")")
+    return _height(line, PARENTHETICAL_WIDTH if is_parenthetical else DIALOGUE_WIDTH)
+
+
+def _height(line, width):
+    return max(1, len(textwrap.wrap(unicodedata.normalize("NFC", line), width)))
+
+
+# The lines that are printed
+# --------------------------
+
+# This stands for lines that aren't printed, and may have been typed over a blank one.
+GAP = "\0"
+
+# Fountain's way to leave a line blank without ending a speech or a note.
+PAUSE = "  "
+
+# Byte-order marks, direction marks and line-break hints. Joiners stay, since they change letters.
+INVISIBLE = re.compile(r"[\ufeff\u200e\u200f\u061c\u202a-\u202e\u2066-\u2069\u200b\u2060\xad]")
+OUTLINE = re.compile(r"(?:#+|=+)(?:\s|$)")  # A section, a synopsis or a page break.
+TITLE_KEY = re.compile(r"(?:title|credit|authors?|source|draft date|contact):", re.IGNORECASE)
 
 
 def _printed_lines(text):
@@ -198,6 +169,18 @@ def _indent(line):
     return line[:len(line) - len(line.lstrip(" \t"))]
 
 
+# Notes and cuts
+# --------------
+
+NOTE = re.compile(r"\[\[(?:(?!\n\n|\[\[).)*?\]\]", re.DOTALL)  # It ends within its paragraph.
+NOTE_OR_CUT = re.compile(rf"(?P<note>{NOTE.pattern})|/\*.*?\*/", re.DOTALL)
+
+# Hidden text is first replaced by one of these masks. No line of a script can hold a form feed.
+HIDDEN = "\0"
+HIDDEN_LINES = "\f"  # A cut that runs over several lines.
+MASK = re.compile(r"(?<= )[\0\f]+ |[\0\f]+")  # Between two spaces, it takes one of them with it.
+
+
 def _without_hidden(lines):
     """The lines, without their notes and cut passages."""
     for line in _mask_hidden("\n".join(map(_without_false_cuts, lines))).split("\n"):
@@ -217,16 +200,6 @@ def _without_hidden(lines):
             yield GAP
 
 
-def _without_false_cuts(line):
-    """Turns a heading or a cue such as *AL*/*BO* into _AL_/_BO_, which holds no /* or */."""
-    if "/*" not in line and "*/" not in line:
-        return line
-
-    underlined = CUT_OR_STARRED.sub(lambda match: match["cut"] or match[0].replace("*", "_"), line)
-    shown = MASK.sub("", _mask_hidden(underlined)).strip()
-    return underlined if _is_heading(shown) or _names_in_cue(shown) else line
-
-
 def _mask_hidden(text):
     """Replaces each /* cut passage */ and [[note]] with a mask."""
     # Past the last */, each unclosed /* would cost a search to the end of the script.
@@ -237,6 +210,29 @@ def _mask_hidden(text):
 def _mask_cut(match):
     """Passes over a note whole, so that a /* in it can't start a cut."""
     return match["note"] or (HIDDEN_LINES if "\n" in match[0] else HIDDEN)
+
+
+# A cut within a line, or text with the same number of stars on each side.
+CUT_OR_STARRED = re.compile(r"""
+    (?P<cut> (?<!\*) /\* [^*]* \*/ (?!\*) )      # A/*B*/C is a cut, but *A*/*B*/*C* isn't.
+    | (?<![^\W_]|\*) (?<!\s/) (?<!^/)            # Any slash before it joins it to a word.
+      (?P<stars>\*+) [^\s*/] (?:[^*]*[^\s*/])? (?P=stars)
+      (?![^\W_]|\*) (?!/(?![\w*]))               # So does any slash after it.
+""", re.VERBOSE)
+
+
+def _without_false_cuts(line):
+    """Turns a heading or a cue such as *AL*/*BO* into _AL_/_BO_, which holds no /* or */."""
+    if "/*" not in line and "*/" not in line:
+        return line
+
+    underlined = CUT_OR_STARRED.sub(lambda match: match["cut"] or match[0].replace("*", "_"), line)
+    shown = MASK.sub("", _mask_hidden(underlined)).strip()
+    return underlined if _is_heading(shown) or _names_in_cue(shown) else line
+
+
+# Paragraphs
+# ----------
 
 
 def _paragraphs(lines):
@@ -288,6 +284,13 @@ def _goes_on(paragraph, divider, below):
     return bool(is_cue_above) or not _speakers(below)
 
 
+# What headings and speakers' lines have in common
+# ------------------------------------------------
+
+EMPHASIS = re.compile(r"[*_]")
+MAC = re.compile(r"\bMa?c(?=[^\W\d_])")  # As in McCOY.
+
+
 def _without_emphasis(line):
     """Leaves out each * and _, unless it's between two letters or digits, as in GUARD_2."""
     def kept(mark):
@@ -298,6 +301,22 @@ def _without_emphasis(line):
         return mark[0] if is_in_word else ""
 
     return EMPHASIS.sub(kept, line).strip() if "*" in line or "_" in line else line
+
+
+def _is_in_capitals(text):
+    return MAC.sub("M", text).isupper()
+
+
+def _one_spelling(name):
+    """Writes a place's or a person's name the same way, however it was typed."""
+    return unicodedata.normalize("NFC", name).upper().replace("’", "'")
+
+
+# From here on, \0 is the mask over a parenthesis and its contents.
+PARENTHESES = re.compile(r" ?\0[ \0]*")
+PARENTHESES_BEFORE_MARK = re.compile(r"""
+    (?<![-–— \0]) [ \0]*\0 (?= [,.;:!?/] | ['’"”]S?(?!\w) | [-–—]+\w )
+""", re.VERBOSE)
 
 
 def _mask_parentheses(text):
@@ -324,9 +343,26 @@ def _closed_up(masked):
     return PARENTHESES.sub(" ", PARENTHESES_BEFORE_MARK.sub("", masked))
 
 
+# Headings
+# --------
+
+SETTING = re.compile(r"(?:(?:INT|EXT)\.? ?/ ?(?:INT|EXT)|I/E|INT|EXT|EST)[.\s]", re.IGNORECASE)
+FORCED_HEADING = re.compile(r"""\.["“”„‟'‘’‚‛(]*[^\W_]""")
+
+
 def _is_heading(line):
     line = _without_emphasis(line)
     return bool(SETTING.match(line) or FORCED_HEADING.match(line))
+
+
+DASH = r"(?:--?|–|—)"
+HEADING_DASH = re.compile(rf"(?:^| ){DASH} ")
+TIME_OF_DAY = re.compile(
+    r" ?(?:[.,–—]|(?<!-)-+) ?(?:DAY|NIGHT|DAWN|DUSK|MORNING|AFTERNOON|EVENING|CONTINUOUS|LATER)\.?$"
+)
+PARENTHESES_AS_PLACE = re.compile(
+    rf"(?:[ \0]*{SETTING.pattern} ?)?(?:{DASH} )?(?P<place>\0(?:[ \0]*\0)?)"
+)
 
 
 def _location(heading):
@@ -353,13 +389,28 @@ def _place(heading):
     return place
 
 
-def _one_spelling(name):
-    """Writes a place's or a person's name the same way, however it was typed."""
-    return unicodedata.normalize("NFC", name).upper().replace("’", "'")
+# Speakers
+# --------
 
+DUAL_MARK = re.compile(r" ?\^(?=[ \0]*$)")
+TRANSITION = re.compile(r"\w[^\w\0]*: ?(?:\0\W*)?$")  # CUT TO: is one, but MARA (V.O.): isn't.
 
-def _is_in_capitals(text):
-    return MAC.sub("M", text).isupper()
+WORD_JOINER = re.compile(r"(?<=[ \0])(?:&|AND)(?=[ \0])")
+MARK_JOINER = re.compile(r"/|\0[^\w\0,]*,")  # A slash, or a comma after a parenthesis.
+LAST_SLASH = re.compile(r"/[^\w/]*$")  # It may be before a name with no letters, such as ???.
+
+# These extensions need no parentheses. The slash in V.O./O.S. isn't between two names.
+UNSEEN = r"(?:V\.O\.|O\.S\.|O\.C\.)"
+EXTENSION = re.compile(rf"(?:{UNSEEN}|CONT['‘]D)")
+SECOND_EXTENSION = re.compile(rf"(?<= {UNSEEN})(?:/{UNSEEN})+(?![ \0]*(?!AND )\w)")
+
+# What may follow a name, and is no part of it.
+ENDING = re.compile(rf"""(?:
+    (?<![ ,/]) [ ,/]+ (?:\0\W*)? {EXTENSION.pattern}  # An extension, after a space, comma or slash.
+    | [ ]? \0\W* {EXTENSION.pattern}?                 # Parentheses, and any punctuation after them.
+)+""", re.VERBOSE)
+
+PARENTHESES_BEFORE_NAME = re.compile(r"^[ \0]+(?=\w)")
 
 
 def _speakers(paragraph):
@@ -410,24 +461,3 @@ def _without_ending(text):
     # With a $ in the pattern, each ending that isn't the last would be searched again and again.
     text = text.rstrip()
     return ENDING.sub(lambda ending: ending[0] if ending.end() < len(text) else "", text)
-
-
-def _dialogue_height(line):
-    is_parenthetical = line.startswith("(") and line.endswith(")")
-    return _height(line, PARENTHETICAL_WIDTH if is_parenthetical else DIALOGUE_WIDTH)
-
-
-def _height(line, width):
-    return max(1, len(textwrap.wrap(unicodedata.normalize("NFC", line), width)))
-
-
-def _check_numbers(scenes):
-    """A crew knows a scene by its number, so two scenes can't share one."""
-    headings = {}
-    for scene in scenes:
-        if scene.number in headings:
-            raise ScriptError(
-                f"two scenes are numbered {scene.number}: "
-                f"{headings[scene.number]} and {scene.heading}"
-            )
-        headings[scene.number] = scene.heading
