@@ -132,7 +132,7 @@ def _height(line, width):
 # --------------------------
 
 # This stands for lines that aren't printed, and may have been typed over a blank one.
-GAP = "\0"
+GAP = object()
 
 # Fountain's way to leave a line blank without ending a speech or a note.
 PAUSE = "  "
@@ -147,9 +147,11 @@ def _printed_lines(text):
     """The lines that are printed, below any title page. Some may be a GAP or a PAUSE."""
     lines = INVISIBLE.sub("", text).splitlines()
     lines = _without_hidden(line if line == PAUSE else line.rstrip() for line in lines)
-    lines = [line if line == PAUSE else line.lstrip() for line in _below_title_page(lines)]
-    lines = [GAP if OUTLINE.match(line) else line for line in lines]
-    return [line for above, line in zip([GAP] + lines, lines) if not above == line == GAP]
+    lines = [
+        line if line is GAP or line == PAUSE else line.lstrip() for line in _below_title_page(lines)
+    ]
+    lines = [GAP if line is GAP or OUTLINE.match(line) else line for line in lines]
+    return [line for above, line in zip([GAP] + lines, lines) if not above is line is GAP]
 
 
 def _below_title_page(lines):
@@ -159,6 +161,8 @@ def _below_title_page(lines):
 
     # A line that's indented further than the first is a key's value, even if it's "ext. 204".
     def is_on_page(line):
+        if line is GAP:
+            return True
         is_value = len(_indent(line)) > len(_indent(lines[0]))
         return line.strip() and (is_value or not _is_heading(line.lstrip()))
 
@@ -175,14 +179,17 @@ def _indent(line):
 NOTE = re.compile(r"\[\[(?:(?!\n\n|\[\[).)*?\]\]", re.DOTALL)  # It ends within its paragraph.
 NOTE_OR_CUT = re.compile(rf"(?P<note>{NOTE.pattern})|/\*.*?\*/", re.DOTALL)
 
-# Hidden text is first replaced by one of these masks. No line of a script can hold a form feed.
-HIDDEN = "\0"
+# Hidden text is first replaced by one of these masks. No line of a script can hold either, since
+# splitlines ends a line at them.
+HIDDEN = "\v"  # A note, or a cut within a line.
 HIDDEN_LINES = "\f"  # A cut that runs over several lines.
-MASK = re.compile(r"(?<= )[\0\f]+ |[\0\f]+")  # Between two spaces, it takes one of them with it.
+
+# Between two spaces, a run of masks takes one of the spaces with it.
+MASKS = re.compile(rf"(?<= )[{HIDDEN}{HIDDEN_LINES}]+ |[{HIDDEN}{HIDDEN_LINES}]+")
 
 
 def _without_hidden(lines):
-    """The lines, without their notes and cut passages."""
+    """The lines, without their notes and cut passages. A cut of several lines may leave a GAP."""
     for line in _mask_hidden("\n".join(map(_without_false_cuts, lines))).split("\n"):
         if HIDDEN not in line and HIDDEN_LINES not in line:
             yield line
@@ -193,7 +200,7 @@ def _without_hidden(lines):
             yield GAP
 
         # A line that held only a note goes altogether, since a blank one would end its paragraph.
-        if shown := MASK.sub("", line).strip():
+        if shown := MASKS.sub("", line).strip():
             yield _indent(line) + shown
 
         if ends.endswith(HIDDEN_LINES):
@@ -201,7 +208,9 @@ def _without_hidden(lines):
 
 
 def _mask_hidden(text):
-    """Replaces each /* cut passage */ and [[note]] with a mask."""
+    """Replaces each /* cut passage */ and [[note]] with a mask. A NUL is hidden too."""
+    text = text.replace("\0", HIDDEN)
+
     # Past the last */, each unclosed /* would cost a search to the end of the script.
     before, close, after = text.rpartition("*/")
     return NOTE.sub(HIDDEN, NOTE_OR_CUT.sub(_mask_cut, before + close) + after)
@@ -227,7 +236,7 @@ def _without_false_cuts(line):
         return line
 
     underlined = CUT_OR_STARRED.sub(lambda match: match["cut"] or match[0].replace("*", "_"), line)
-    shown = MASK.sub("", _mask_hidden(underlined)).strip()
+    shown = MASKS.sub("", _mask_hidden(underlined)).strip()
     return underlined if _is_heading(shown) or _names_in_cue(shown) else line
 
 
@@ -239,10 +248,10 @@ def _paragraphs(lines):
     """Groups lines into paragraphs. A heading is always a paragraph by itself."""
     paragraph = []
     for index, line in enumerate(lines):
-        if line in (GAP, PAUSE):
+        if line is GAP or line == PAUSE:
             if not _goes_on(paragraph, line, _two_below(lines, index)):
                 line = ""
-            elif line == GAP:
+            elif line is GAP:
                 continue
 
         # At the start of a paragraph, a section or a synopsis needs no space after its mark.
@@ -268,7 +277,7 @@ def _paragraphs(lines):
 
 def _two_below(lines, index):
     """Up to two printed lines below this one, stopping at a blank. Gaps don't come in pairs."""
-    printed = [line for line in lines[index + 1:index + 5] if line != GAP]
+    printed = [line for line in lines[index + 1:index + 5] if line is not GAP]
     return list(itertools.takewhile(str.strip, printed[:2]))
 
 
@@ -312,11 +321,12 @@ def _one_spelling(name):
     return unicodedata.normalize("NFC", name).upper().replace("’", "'")
 
 
-# From here on, \0 is the mask over a parenthesis and its contents.
-PARENTHESES = re.compile(r" ?\0[ \0]*")
-PARENTHESES_BEFORE_MARK = re.compile(r"""
-    (?<![-–— \0]) [ \0]*\0 (?= [,.;:!?/] | ['’"”]S?(?!\w) | [-–—]+\w )
-""", re.VERBOSE)
+# Parentheses
+# -----------
+
+# This masks each character of a parenthesis, so that nothing inside one is taken for a name, a dash
+# or a slash. No printed line holds a NUL of its own.
+PAREN = "\0"
 
 
 def _mask_parentheses(text):
@@ -333,9 +343,16 @@ def _mask_parentheses(text):
 
     pieces, done = [], 0
     for start, end in spans:
-        pieces += text[done:start], HIDDEN * (end - start)
+        pieces += text[done:start], PAREN * (end - start)
         done = end
     return "".join(pieces) + text[done:]
+
+
+PARENTHESES = re.compile(rf" ?{PAREN}[ {PAREN}]*")
+PARENTHESES_BEFORE_MARK = re.compile(rf"""
+    (?<![-–— {PAREN}]) [ {PAREN}]*{PAREN}          # They don't follow a dash.
+    (?= [,.;:!?/] | ['’"”]S?(?!\w) | [-–—]+\w )  # What's next belongs with the word before them.
+""", re.VERBOSE)
 
 
 def _closed_up(masked):
@@ -361,7 +378,7 @@ TIME_OF_DAY = re.compile(
     r" ?(?:[.,–—]|(?<!-)-+) ?(?:DAY|NIGHT|DAWN|DUSK|MORNING|AFTERNOON|EVENING|CONTINUOUS|LATER)\.?$"
 )
 PARENTHESES_AS_PLACE = re.compile(
-    rf"(?:[ \0]*{SETTING.pattern} ?)?(?:{DASH} )?(?P<place>\0(?:[ \0]*\0)?)"
+    rf"(?:[ {PAREN}]*{SETTING.pattern} ?)?(?:{DASH} )?(?P<place>{PAREN}(?:[ {PAREN}]*{PAREN})?)"
 )
 
 
@@ -371,7 +388,7 @@ def _location(heading):
 
     # A place that's nothing but parentheses keeps them, as in INT. (UNKNOWN) - DAY.
     if opening := PARENTHESES_AS_PLACE.match(masked):
-        rest = _place(HIDDEN + _closed_up(masked[opening.end():])).removeprefix(HIDDEN)
+        rest = _place(PAREN + _closed_up(masked[opening.end():])).removeprefix(PAREN)
         if not any(map(str.isalnum, rest)):
             return _one_spelling(heading[opening.start("place"):opening.end()] + rest)
 
@@ -392,25 +409,27 @@ def _place(heading):
 # Speakers
 # --------
 
-DUAL_MARK = re.compile(r" ?\^(?=[ \0]*$)")
-TRANSITION = re.compile(r"\w[^\w\0]*: ?(?:\0\W*)?$")  # CUT TO: is one, but MARA (V.O.): isn't.
+DUAL_MARK = re.compile(rf" ?\^(?=[ {PAREN}]*$)")
 
-WORD_JOINER = re.compile(r"(?<=[ \0])(?:&|AND)(?=[ \0])")
-MARK_JOINER = re.compile(r"/|\0[^\w\0,]*,")  # A slash, or a comma after a parenthesis.
+# CUT TO: is one, but MARA (V.O.): isn't.
+TRANSITION = re.compile(rf"\w[^\w{PAREN}]*: ?(?:{PAREN}\W*)?$")
+
+WORD_JOINER = re.compile(rf"(?<=[ {PAREN}])(?:&|AND)(?=[ {PAREN}])")
+MARK_JOINER = re.compile(rf"/|{PAREN}[^\w{PAREN},]*,")  # A slash, or a comma after a parenthesis.
 LAST_SLASH = re.compile(r"/[^\w/]*$")  # It may be before a name with no letters, such as ???.
 
 # These extensions need no parentheses. The slash in V.O./O.S. isn't between two names.
 UNSEEN = r"(?:V\.O\.|O\.S\.|O\.C\.)"
 EXTENSION = re.compile(rf"(?:{UNSEEN}|CONT['‘]D)")
-SECOND_EXTENSION = re.compile(rf"(?<= {UNSEEN})(?:/{UNSEEN})+(?![ \0]*(?!AND )\w)")
+SECOND_EXTENSION = re.compile(rf"(?<= {UNSEEN})(?:/{UNSEEN})+(?![ {PAREN}]*(?!AND )\w)")
 
 # What may follow a name, and is no part of it.
 ENDING = re.compile(rf"""(?:
-    (?<![ ,/]) [ ,/]+ (?:\0\W*)? {EXTENSION.pattern}  # An extension, after a space, comma or slash.
-    | [ ]? \0\W* {EXTENSION.pattern}?                 # Parentheses, and any punctuation after them.
+    (?<![ ,/]) [ ,/]+ (?:{PAREN}\W*)? {EXTENSION.pattern}  # An extension, after a space, comma or slash.
+    | [ ]? {PAREN}\W* {EXTENSION.pattern}?                 # Parentheses, and any punctuation after them.
 )+""", re.VERBOSE)
 
-PARENTHESES_BEFORE_NAME = re.compile(r"^[ \0]+(?=\w)")
+PARENTHESES_BEFORE_NAME = re.compile(rf"^[ {PAREN}]+(?=\w)")
 
 
 def _speakers(paragraph):
@@ -422,7 +441,7 @@ def _speakers(paragraph):
 def _names_in_cue(line):
     """The names on a speaker's line. There are none if it can't be one."""
     masked = _mask_parentheses(" ".join(_without_emphasis(line).split()))
-    start = masked.lstrip(HIDDEN + " ")
+    start = masked.lstrip(PAREN + " ")
     if not (start.startswith("@") or _is_in_capitals(start)):
         return ()
 
