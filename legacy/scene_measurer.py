@@ -372,38 +372,57 @@ def _is_heading(line):
     return bool(SETTING.match(line) or FORCED_HEADING.match(line))
 
 
+# Locations
+# ---------
+
 DASH = r"(?:--?|–|—)"
 HEADING_DASH = re.compile(rf"(?:^| ){DASH} ")
 TIME_OF_DAY = re.compile(
     r" ?(?:[.,–—]|(?<!-)-+) ?(?:DAY|NIGHT|DAWN|DUSK|MORNING|AFTERNOON|EVENING|CONTINUOUS|LATER)\.?$"
 )
-PARENTHESES_AS_PLACE = re.compile(
-    rf"(?:[ {PAREN}]*{SETTING.pattern} ?)?(?:{DASH} )?(?P<place>{PAREN}(?:[ {PAREN}]*{PAREN})?)"
-)
 
 
 def _location(heading):
-    """The place that the crew travels to: HOUSE, for INT. HOUSE - KITCHEN - DAY."""
+    """The place that the crew travels to: HOUSE, for INT. HOUSE (DREAM) - KITCHEN - DAY."""
     masked = _mask_parentheses(heading)
-
-    # A place that's nothing but parentheses keeps them, as in INT. (UNKNOWN) - DAY.
-    if opening := PARENTHESES_AS_PLACE.match(masked):
-        rest = _place(PAREN + _closed_up(masked[opening.end():])).removeprefix(PAREN)
-        if not any(map(str.isalnum, rest)):
-            return _one_spelling(heading[opening.start("place"):opening.end()] + rest)
-
-    return _one_spelling(_place(_closed_up(masked).lstrip()))
+    place = _place_in_parentheses(heading, masked) or _place(_after_setting(_closed_up(masked)))
+    return _one_spelling(place)
 
 
-def _place(heading):
-    """What follows any INT or EXT, up to a dash or a time of day."""
+def _after_setting(heading):
+    """What follows any INT or EXT."""
+    heading = heading.lstrip()
     setting = SETTING.match(heading)
-    parts = HEADING_DASH.split(heading[setting.end():].lstrip() if setting else heading)
-    place, *rest = list(filter(None, parts)) or [""]
+    return heading[setting.end():].lstrip() if setting else heading
+
+
+def _place(text):
+    """The first of the parts that dashes divide. If it's the only one, it loses its time of day."""
+    place, *rest = list(filter(None, HEADING_DASH.split(text))) or [""]
     place = place.rstrip()
     if not rest:
         place = TIME_OF_DAY.sub("", place) or place
     return place
+
+
+PARENTHESES_AT_PLACE = re.compile(
+    rf"(?:[ {PAREN}]*{SETTING.pattern} ?)?"  # Any INT or EXT.
+    rf"(?:{DASH} )?"
+    rf"(?P<parentheses>{PAREN}(?:[ {PAREN}]*{PAREN})?)"
+)
+
+
+def _place_in_parentheses(heading, masked):
+    """The place as it's typed, if it has no word outside parentheses: INT. (UNKNOWN) - DAY."""
+    opening = PARENTHESES_AT_PLACE.match(masked)
+    if not opening:
+        return None
+
+    start, end = opening.span("parentheses")
+    place = _place(masked[start:end] + _closed_up(masked[end:]))
+    if any(map(str.isalnum, place)):
+        return None
+    return heading[start:end] + place[end - start:]
 
 
 # Speakers
