@@ -357,6 +357,8 @@ PARENTHESES_BEFORE_MARK = re.compile(rf"""
 
 def _closed_up(masked):
     """Leaves one space where there were parentheses, or none in the likes of AL (OLD)'S."""
+    if PAREN not in masked:
+        return masked
     return PARENTHESES.sub(" ", PARENTHESES_BEFORE_MARK.sub("", masked))
 
 
@@ -427,28 +429,12 @@ def _place_in_parentheses(heading, masked):
 
 # Speakers
 # --------
+# A cue is the speaker's line above a speech. It's divided into items, which each give one name.
 
-DUAL_MARK = re.compile(rf" ?\^(?=[ {PAREN}]*$)")
+DUAL_MARK = re.compile(rf" ?\^(?=[ {PAREN}]*$)")  # It ends a cue in dual dialogue.
 
 # CUT TO: is one, but MARA (V.O.): isn't.
 TRANSITION = re.compile(rf"\w[^\w{PAREN}]*: ?(?:{PAREN}\W*)?$")
-
-WORD_JOINER = re.compile(rf"(?<=[ {PAREN}])(?:&|AND)(?=[ {PAREN}])")
-MARK_JOINER = re.compile(rf"/|{PAREN}[^\w{PAREN},]*,")  # A slash, or a comma after a parenthesis.
-LAST_SLASH = re.compile(r"/[^\w/]*$")  # It may be before a name with no letters, such as ???.
-
-# These extensions need no parentheses. The slash in V.O./O.S. isn't between two names.
-UNSEEN = r"(?:V\.O\.|O\.S\.|O\.C\.)"
-EXTENSION = re.compile(rf"(?:{UNSEEN}|CONT['‘]D)")
-SECOND_EXTENSION = re.compile(rf"(?<= {UNSEEN})(?:/{UNSEEN})+(?![ {PAREN}]*(?!AND )\w)")
-
-# What may follow a name, and is no part of it.
-ENDING = re.compile(rf"""(?:
-    (?<![ ,/]) [ ,/]+ (?:{PAREN}\W*)? {EXTENSION.pattern}  # An extension, after a space, comma or slash.
-    | [ ]? {PAREN}\W* {EXTENSION.pattern}?                 # Parentheses, and any punctuation after them.
-)+""", re.VERBOSE)
-
-PARENTHESES_BEFORE_NAME = re.compile(rf"^[ {PAREN}]+(?=\w)")
 
 
 def _speakers(paragraph):
@@ -461,41 +447,100 @@ def _names_in_cue(line):
     """The names on a speaker's line. There are none if it can't be one."""
     masked = _mask_parentheses(" ".join(_without_emphasis(line).split()))
     start = masked.lstrip(PAREN + " ")
-    if not (start.startswith("@") or _is_in_capitals(start)):
+    is_forced = start.startswith("@")
+    if not is_forced and not _looks_like_cue(start):
         return ()
 
     # A parenthesis that's never closed holds the rest of the line.
-    typed = DUAL_MARK.sub("", masked.partition("(")[0])
-    cue = SECOND_EXTENSION.sub("", _one_spelling(typed))
-    if start.startswith("@"):
+    cue = _one_spelling(DUAL_MARK.sub("", masked.partition("(")[0]))
+    if is_forced:
         names = [_name(cue.partition("@")[2])]
-    elif start.startswith(("!", ">", "~")) or _is_heading(start) or TRANSITION.search(cue):
+    elif TRANSITION.search(cue):
         names = []
     else:
-        names = _divided(cue) if _is_in_capitals(typed) else []
+        names = _divided(cue)
     return tuple(filter(None, names))
 
 
-def _divided(cue):
-    """Splits a line such as MARA (V.O.), TOM AND IDA, with its parentheses masked, into names."""
-    groups = WORD_JOINER.split(cue)
-    has_mark = MARK_JOINER.search(_without_ending(cue)) or LAST_SLASH.search(cue)
-    if len(groups) == 1 and not has_mark:
-        return [_name(cue)]
-
-    # After a comma or a slash, an extension belongs to the name before it. After AND, it's a name.
-    names = []
-    for group in groups:
-        listed = list(filter(None, map(_name, group.replace("/", ",").split(","))))
-        names += listed[:1] + [name for name in listed[1:] if not EXTENSION.fullmatch(name)]
-    return names
+def _looks_like_cue(line):
+    """It's in capitals, even up to any unclosed parenthesis, and isn't marked as anything else."""
+    return (
+        _is_in_capitals(line)
+        and _is_in_capitals(line.partition("(")[0])
+        and not line.startswith(("!", ">", "~"))
+        and not _is_heading(line)
+    )
 
 
-def _name(masked):
-    return _closed_up(_without_ending(PARENTHESES_BEFORE_NAME.sub("", masked))).strip()
+# Extensions, such as V.O.
+# ------------------------
+
+UNSEEN = r"(?:V\.O\.|O\.S\.|O\.C\.)"
+EXTENSION = re.compile(rf"(?:{UNSEEN}|CONT['‘]D)")  # _one_spelling has turned ’ to ', but not ‘.
+
+# The /O.S. of V.O./O.S., which is one extension. If a word follows, it starts a name: /O.C. SMITH.
+SECOND_HALF = re.compile(rf"(?<= {UNSEEN})(?:/{UNSEEN})+(?![ {PAREN}]*(?!AND )\w)")
+
+BEFORE_FIRST_WORD = re.compile(rf"^[ {PAREN}]+(?=\w)")
+ENDING = re.compile(rf"""(?:
+    # An extension, after a space, a comma, a slash, or a parenthesis and any punctuation.
+    (?<![ ,/]) (?: [ ,/]*{PAREN}\W* | [ ,/]+ ) {EXTENSION.pattern}
+    # A parenthesis and any punctuation, with no extension after them.
+    | (?P<remainder> [ ]?{PAREN}\W* )
+)+""", re.VERBOSE)
 
 
-def _without_ending(text):
+def _without_extensions(text):
+    """Returns the name that `text` starts with, and the remainder that follows its extensions.
+
+    For MARA V.O., O.S. (SOFTLY)! those are MARA and (SOFTLY)!, with the parentheses still masked.
+    The first word is always part of the name, since someone may be called O.C.
+    """
+    if "/" in text:
+        text = SECOND_HALF.sub("", text)
+    text = BEFORE_FIRST_WORD.sub("", text).rstrip()
+
     # With a $ in the pattern, each ending that isn't the last would be searched again and again.
-    text = text.rstrip()
-    return ENDING.sub(lambda ending: ending[0] if ending.end() < len(text) else "", text)
+    for ending in ENDING.finditer(text):
+        if ending.end() == len(text):
+            return text[:ending.start()], ending["remainder"] or ""
+    return text, ""
+
+
+def _name(item, follows_name=False):
+    """The name in one item of a cue, without its extensions and parentheses. It may be empty."""
+    name = _closed_up(_without_extensions(item)[0]).strip()
+
+    # O.C. is a person when alone or after AND, but in MARA/O.C. it's MARA's extension.
+    return "" if follows_name and EXTENSION.fullmatch(name) else name
+
+
+# Speeches that several people share
+# ----------------------------------
+
+WORD_JOINER = re.compile(rf"(?<=[ {PAREN}])(?:&|AND)(?=[ {PAREN}])")
+COMMA_AFTER_PARENTHESIS = re.compile(rf"{PAREN}[^\w{PAREN},]*,")
+ITEM = re.compile(rf"(?:[^,/]+|{SECOND_HALF.pattern})+")  # It runs to a comma or a slash.
+
+
+def _divided(cue):
+    """The names in a cue such as MARA (V.O.), TOM AND IDA."""
+    lists = WORD_JOINER.split(cue)
+    if len(lists) == 1 and not _has_dividing_mark(cue):
+        return [_name(cue)]  # A comma alone divides nothing, as in TOM, JR.
+    return [name for text in lists for name in _names_in_list(text)]
+
+
+def _has_dividing_mark(cue):
+    """Whether it has a slash outside its extensions, or goes on after a parenthesis and a comma."""
+    name, remainder = _without_extensions(cue)
+    return "/" in name + remainder or bool(COMMA_AFTER_PARENTHESIS.search(name))
+
+
+def _names_in_list(text):
+    """The names in a list that has commas or slashes between them."""
+    names = []
+    for item in ITEM.findall(text):
+        if name := _name(item, follows_name=bool(names)):
+            names.append(name)
+    return names
