@@ -14,6 +14,34 @@ pub type Breakdown { pub readonly scenes: List<Scene>, pub readonly page_total: 
 pub type Fault = under_one_eighth | sum_too_high | sum_too_low
 pub data Refusal { fault: Fault, expected: Eighths, scenes: List<Scene> }
 
+pub fn Refusal.message(self) -> Text {
+  claim every scene in @scenes { names(result, scene) }
+
+  total = "the script's page total of {lengths.format(@expected)}"
+  var text = match @fault {
+    :under_one_eighth => "every scene needs at least one eighth, and these don't have it:"
+    :sum_too_high => "the counts add up to more than {total}. These scenes are involved:"
+    :sum_too_low => "the counts add up to less than {total}. These scenes are involved:"
+  }
+
+  for scene in @scenes {
+    count = if Eighths.of(scene.eighths) is some(length) {
+      lengths.format(length)
+    } else {
+      "less than 0"
+    }
+
+    text.add("\n  {scene.label()}: ")
+    text.add("{scene.lines.with_noun("line", "lines")}, counted as {count}")
+  }
+
+  text
+}
+
+spec fn names(message: [u8], scene: Scene) -> Bool {
+  message.contains("\n  scene ".bytes + scene.number + ", " + scene.heading + ": ")
+}
+
 // Whether this many eighths hold the whole script, and one fewer wouldn't.
 pub spec fn covers_exactly(eighths: Int, total: PageTotal) -> Bool {
   (eighths - 1) * total.lines_per_page < 8 * total.lines <= eighths * total.lines_per_page

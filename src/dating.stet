@@ -9,6 +9,18 @@ pub data DatedDay { day: Day, date: Date }
 // The first day that can't be dated along with those before it, and its place from 0.
 pub data Undatable { index: Size, day: Day }
 
+pub fn Undatable.message(self) -> Text {
+  claim every scene in @day.scenes {
+    result.contains("\n  scene ".bytes + scene.number + ", " + scene.heading)
+  }
+
+  var text = "no order of the days fits the calendar. Day {@index + 1} of the undated board "
+    + "is the first that can't be dated along with those before it:"
+
+  for scene in @day.scenes { text.add("\n  {scene.label()}") }
+  text
+}
+
 // Gives each day its date, and puts them in date order.
 pub fn timetable(days: [Day], calendar: Calendar) -> List<DatedDay> {
   // They're the same days, and each is on a date of its own that the calendar permits.

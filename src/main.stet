@@ -10,7 +10,7 @@ import ./dating { Undatable }
 import ./lengths { Eighths }
 import ./measurer { Measurer, PageTotal, Scene, Script }
 import ./options { Options, print_help }
-import ./schedule { LongDay, Overfull }
+import ./schedule { Overfull }
 import ./together { BadList }
 
 // The only other thing that's printed on standard output is the command's help.
@@ -141,72 +141,14 @@ spec fn written_warning(scene: Scene, total: PageTotal) -> [u8] {
     + lengths.written(scene.eighths)
 }
 
-fn explanation(refusal: Refusal) -> Text {
-  claim every scene in refusal.scenes { names(result, scene) }
-
-  total = "the script's page total of {lengths.format(refusal.expected)}"
-  var text = match refusal.fault {
-    :under_one_eighth => "every scene needs at least one eighth, and these don't have it:"
-    :sum_too_high => "the counts add up to more than {total}. These scenes are involved:"
-    :sum_too_low => "the counts add up to less than {total}. These scenes are involved:"
-  }
-
-  for scene in refusal.scenes {
-    count = if Eighths.of(scene.eighths) is some(length) {
-      lengths.format(length)
-    } else {
-      "less than 0"
-    }
-
-    text.add("\n  scene {scene.number}, {scene.heading}: ")
-    text.add("{scene.lines.with_noun("line", "lines")}, counted as {count}")
-  }
-
-  text
-}
-
-spec fn names(message: [u8], scene: Scene) -> Bool {
-  message.contains("\n  scene ".bytes + scene.number + ", " + scene.heading + ": ")
-}
-
-fn no_date_message(undatable: Undatable) -> Text {
-  claim every scene in undatable.day.scenes {
-    result.contains("\n  scene ".bytes + scene.number + ", " + scene.heading)
-  }
-
-  var text =
-    "no order of the days fits the calendar. Day {undatable.index + 1} of the undated board "
-      + "is the first that can't be dated along with those before it:"
-
-  for scene in undatable.day.scenes { text.add("\n  scene {scene.number}, {scene.heading}") }
-  text
-}
-
-fn overfull_message(overfull: Overfull) -> Text {
-  overfull.days.map(day => long_day_message(day, overfull.target)).join("\neighths: ")
-}
-
-fn long_day_message(day: LongDay, target: Eighths) -> Text {
-  claim every scene in day.listed {
-    result.contains("\n  scene ".bytes + scene.number + ", " + scene.heading)
-  }
-
-  var text = "these scenes can't be shot together, since their day would be "
-    + "{lengths.format(day.length)}, which is over the target of {lengths.format(target)}"
-
-  if not day.kept_whole.is_empty() {
-    text.add(". That includes every scene at {day.kept_whole.join(" and at ")}, ")
-    text.add("as a location that fits in one day is never split")
-  }
-
-  text.add(":")
-  for scene in day.listed { text.add("\n  scene {scene.number}, {scene.heading}") }
-  text
-}
-
-fn stop(exit_code: u8, message: Str) -> u8 {
-  io.print_error("eighths: {message}")
+fn stop(exit_code: u8, messages: [Text]) -> u8 {
+  tell(messages)
   exit_code
+}
+
+// Prints each message on standard error, after the command's name.
+fn tell(messages: [Text]) {
+  io.print_error(messages.map(message => "eighths: {message}").join("\n"))
 }
 
 fn main() -> u8 {
@@ -231,13 +173,11 @@ fn main() -> u8 {
   }
 
   claim after Breakdown.accept(_, _) failed Refusal(refusal) {
-    any io.print_error(message) returned _ { message == "eighths: ".bytes + explanation(refusal) }
+    any io.print_error(message) returned _ { message == "eighths: ".bytes + refusal.message() }
   }
 
   claim after board.dated_board(_, _, _, _) failed Undatable(undatable) {
-    any io.print_error(message) returned _ {
-      message == "eighths: ".bytes + no_date_message(undatable)
-    }
+    any io.print_error(message) returned _ { message == "eighths: ".bytes + undatable.message() }
   }
 
   options = cli.read<Options>("eighths", prints_help: false) catch e {
@@ -248,14 +188,14 @@ fn main() -> u8 {
 
   run(options) catch failure {
     return match failure {
-      Refusal(refusal) => stop(1, explanation(refusal))
-      measurer.Unmeasurable(e) => stop(1, e.reason)
-      Undatable(e) => stop(1, no_date_message(e))
-      Overfull(e) => stop(1, overfull_message(e))
-      BadList(e) => stop(2, e.message())
-      BadCalendar(e) => stop(2, e.message())
-      io.Error(e) => stop(2, "{e}")
-      OutputLost(e) => stop(3, "the board is incomplete: {e.cause}")
+      Refusal(e) => stop(1, [e.message()])
+      measurer.Unmeasurable(e) => stop(1, [e.reason])
+      Undatable(e) => stop(1, [e.message()])
+      Overfull(e) => stop(1, e.messages())
+      BadList(e) => stop(2, [e.message()])
+      BadCalendar(e) => stop(2, [e.message()])
+      io.Error(e) => stop(2, ["{e}"])
+      OutputLost(e) => stop(3, ["the board is incomplete: {e.cause}"])
     }
   }
 

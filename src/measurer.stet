@@ -18,6 +18,9 @@ pub data Scene {
   eighths: Int,  // Not a narrower type, so that a bad count can be reported with its scene.
 }
 
+// How a message names this scene.
+pub fn Scene.label(self) -> Text { "scene {@number}, {@heading}" }
+
 pub data Unmeasurable { reason: Text }
 
 pub port Measurer {

@@ -7,6 +7,27 @@ pub data Overfull { days: List<LongDay>, target: Eighths }
 // `kept_whole` has its locations of several scenes that fit in one day, and so can't be split.
 pub data LongDay { length: Eighths, listed: List<Scene>, kept_whole: List<Text> }
 
+// A message for each day.
+pub fn Overfull.messages(self) -> List<Text> { @days.map(day => day.message(@target)) }
+
+fn LongDay.message(self, target: Eighths) -> Text {
+  claim every scene in @listed {
+    result.contains("\n  scene ".bytes + scene.number + ", " + scene.heading)
+  }
+
+  var text = "these scenes can't be shot together, since their day would be "
+    + "{lengths.format(@length)}, which is over the target of {lengths.format(target)}"
+
+  if not @kept_whole.is_empty() {
+    text.add(". That includes every scene at {@kept_whole.join(" and at ")}, ")
+    text.add("as a location that fits in one day is never split")
+  }
+
+  text.add(":")
+  for scene in @listed { text.add("\n  {scene.label()}") }
+  text
+}
+
 // The usual plan, unless that splits a list.
 pub fn plan_with(script: Breakdown, target: Eighths, lists: [SceneList]) -> List<Day> {
   // Each list is on one day, and the usual plan's rules all still hold.
