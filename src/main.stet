@@ -7,11 +7,11 @@ import ./board
 import ./breakdown { Breakdown, Refusal }
 import ./calendar_file { BadCalendar }
 import ./dating { Undatable }
-import ./lengths { Eighths }
-import ./measurer { Measurer, PageTotal, Scene, Script }
+import ./measurer { Measurer, Script }
 import ./options { Options, print_help }
 import ./schedule { Overfull }
 import ./together { BadList }
+import ./warnings
 
 // The only other thing that's printed on standard output is the command's help.
 claim never uses Stdout except [run, cli.read, cli.report, print_help]
@@ -78,11 +78,16 @@ fn run(options: Options) {
   }
 
   // Any warnings about the accepted counts go to standard error, once, and nothing else does.
-  claim before warnings(counts) { last Breakdown.accept returned checked and checked == counts }
-  claim after Breakdown.accept(_, _) returned _ { warnings called }
-  claim after warnings(_) returned lines { lines.is_empty() or io.print_error called }
+  claim before warnings.about(counts) {
+    last Breakdown.accept returned checked and checked == counts
+  }
+
+  claim after Breakdown.accept(_, _) returned _ { warnings.about called }
+  claim after warnings.about(_) returned lines { lines.is_empty() or io.print_error called }
   claim before io.print_error(message) {
-    last warnings returned lines and not lines.is_empty() and message == lines.join("\n")
+    last warnings.about returned lines
+      and not lines.is_empty()
+      and message == lines.map(line => "eighths: {line}").join("\n")
   }
 
   claim io.print_error.calls.size <= 1
@@ -92,8 +97,8 @@ fn run(options: Options) {
   text = io.read_text(options.script.path())
   script = Script.parse(text)
   accepted = Breakdown.accept(script.scenes(), script.page_total())
-  warned = warnings(accepted)
-  if not warned.is_empty() { io.print_error(warned.join("\n")) }
+  warned = warnings.about(accepted)
+  if not warned.is_empty() { tell(warned) }
 
   together.check_numbers(lists, accepted.scenes)
   output = if options.calendars is [file] {
@@ -107,39 +112,6 @@ fn run(options: Options) {
 }
 
 data OutputLost { cause: io.Error }
-
-// A line for each scene that's counted as less than it runs.
-fn warnings(script: Breakdown) -> List<Text> {
-  claim result == script.scenes
-    .filter(scene => hides_an_eighth(scene, script.page_total))
-    .map(scene => written_warning(scene, script.page_total))
-
-  script.scenes
-    .filter(scene => scene.eighths < script.running_length(scene))
-    .map(scene => warning(scene, script.running_length(scene)))
-}
-
-fn warning(scene: Scene, runs: Eighths) -> Text {
-  "eighths: warning: scene {scene.number}, {scene.heading}, "
-    + "runs {lengths.format(runs)} but is counted as {lengths.format(scene.eighths)}"
-}
-
-// Whether a scene's lines would fill a whole eighth more than it's counted as.
-spec fn hides_an_eighth(scene: Scene, total: PageTotal) -> Bool {
-  (scene.eighths + 1) * total.lines_per_page <= 8 * scene.lines
-}
-
-spec fn written_warning(scene: Scene, total: PageTotal) -> [u8] {
-  "eighths: warning: scene ".bytes
-    + scene.number
-    + ", "
-    + scene.heading
-    + ", "
-    + "runs "
-    + lengths.written(8 * scene.lines / total.lines_per_page)
-    + " but is counted as "
-    + lengths.written(scene.eighths)
-}
 
 fn stop(exit_code: u8, messages: [Text]) -> u8 {
   tell(messages)

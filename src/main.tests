@@ -3,6 +3,7 @@
 import server/scenarios { CommandResult, run_command, start_command }
 import ./drafts { Draft }
 import ./passages { one_page, rain, speech }
+import ./lengths
 
 pub fn with_script(script: [u8], scene: fn()) {
   scenarios.run(main, autostart: false, files: [("script", script)], scene)
@@ -173,7 +174,7 @@ test "a drawn script's board has each scene once, under its location and with it
         count = lengths.parse(cells[2]) else panic("a strip's third cell is its length")
         day_sum += count
 
-        runs = Eighths(8 * scene.lines / 55)
+        runs = lengths.Eighths(8 * scene.lines / 55)
         if count < runs {
           warnings[scene.number] = "eighths: warning: scene {cells[0]}, {cells[1]}, "
             + "runs {lengths.format(runs)} but is counted as {cells[2]}\n"
