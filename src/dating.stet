@@ -2,6 +2,7 @@
 import time { Date, epoch_day }
 import ./calendar { Calendar, Need, can_have, is_available, is_working_date, lists }
 import ./matching
+import ./measurer
 import ./schedule { Day }
 
 pub data DatedDay { day: Day, date: Date }
@@ -10,15 +11,10 @@ pub data DatedDay { day: Day, date: Date }
 pub data Undatable { index: Size, day: Day }
 
 pub fn Undatable.message(self) -> Text {
-  claim every scene in @day.scenes {
-    result.contains("\n  scene ".bytes + scene.number + ", " + scene.heading)
-  }
+  claim every scene in @day.scenes { measurer.has_line_for(result, scene) }
 
-  var text = "no order of the days fits the calendar. Day {@index + 1} of the undated board "
-    + "is the first that can't be dated along with those before it:"
-
-  for scene in @day.scenes { text.add("\n  {scene.label()}") }
-  text
+  "no order of the days fits the calendar. Day {@index + 1} of the undated board is the first "
+    + "that can't be dated along with those before it:{measurer.label_lines(@day.scenes)}"
 }
 
 // Gives each day its date, and puts them in date order.

@@ -21,6 +21,27 @@ pub data Scene {
 // How a message names this scene.
 pub fn Scene.label(self) -> Text { "scene {@number}, {@heading}" }
 
+// Lists scenes below a message, on a line each.
+pub fn label_lines(scenes: [Scene]) -> Text {
+  claim every scene in scenes { has_line_for(result, scene) }
+
+  var text = ""
+  for scene in scenes {
+    spec before = text
+    line = "\n  {scene.label()}"
+    text.add(line)
+    proof contains_last(before, line)
+  }
+
+  text
+}
+
+pub spec fn has_line_for(message: [u8], scene: Scene) -> Bool {
+  message.contains("\n  scene ".bytes + scene.number + ", " + scene.heading)
+}
+
+proof fn contains_last(start: [u8], end: [u8]) { claim (start + end).contains(end) }
+
 pub data Unmeasurable { reason: Text }
 
 pub port Measurer {

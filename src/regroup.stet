@@ -11,9 +11,7 @@ pub data LongDay { length: Eighths, listed: List<Scene>, kept_whole: List<Text> 
 pub fn Overfull.messages(self) -> List<Text> { @days.map(day => day.message(@target)) }
 
 fn LongDay.message(self, target: Eighths) -> Text {
-  claim every scene in @listed {
-    result.contains("\n  scene ".bytes + scene.number + ", " + scene.heading)
-  }
+  claim every scene in @listed { measurer.has_line_for(result, scene) }
 
   var text = "these scenes can't be shot together, since their day would be "
     + "{lengths.format(@length)}, which is over the target of {lengths.format(target)}"
@@ -23,9 +21,7 @@ fn LongDay.message(self, target: Eighths) -> Text {
     text.add("as a location that fits in one day is never split")
   }
 
-  text.add(":")
-  for scene in @listed { text.add("\n  {scene.label()}") }
-  text
+  "{text}:{measurer.label_lines(@listed)}"
 }
 
 // The usual plan, unless that splits a list.
