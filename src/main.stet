@@ -10,13 +10,50 @@ import ./dating { Undatable }
 import ./measurer { Measurer, Script }
 import ./options { Options, print_help }
 import ./schedule { Overfull }
-import ./together { BadList }
+import ./together { BadList, SceneList }
 import ./warnings
 
 // The only other thing that's printed on standard output is the command's help.
 claim never uses Stdout except [run, cli.read, cli.report, print_help]
 
 fn run(options: Options) {
+  // Each step is given the accepted counts, and the user's own lists and options.
+  claim before together.parse_all(texts) { texts == options.together.map(list => list.text()) }
+  claim before warn(script) { was_measured(script) }
+  claim before board_for(script, lists, given) {
+    was_measured(script) and were_parsed(lists) and identical(given, options)
+  }
+
+  // Accepted counts are warned of once, and nothing else goes to standard error.
+  claim after Breakdown.accept(_, _) returned _ { warn called }
+  claim io.print_error.calls.size <= 1
+  claim never uses Stderr except [warn]
+
+  // The board goes to standard output, and nothing else does.
+  claim before io.write_stdout(output) { last board_for returned text and text == output }
+  claim if succeeds { last board_for returned text and io.printed() == text.bytes }
+  claim never uses Stdout except [io.write_stdout]
+
+  // With no calendar, only the script is read.
+  claim if options.calendars.is_empty() { io.read_text.calls.size <= 1 }
+
+  lists = together.parse_all(options.together.map(list => list.text()))
+  script = measure(options.script)
+  warn(script)
+  output = board_for(script, lists, options)
+  io.write_stdout(output) catch e { fail OutputLost { cause: e } }
+}
+
+spec fn was_measured(script: Breakdown) -> Bool {
+  last measure returned measured and measured == script
+}
+
+spec fn were_parsed(lists: [SceneList]) -> Bool {
+  last together.parse_all returned parsed and identical(parsed, lists)
+}
+
+// Has the measurer count a script's eighths, and checks them.
+fn measure(file: cli.File) -> Breakdown {
   // The measurer is given the file's text, and the counts that are checked are its own.
   claim before Measurer.parse(text) { last io.read_text returned given and given == text }
   claim before Breakdown.accept(scenes, page_total) {
@@ -24,91 +61,59 @@ fn run(options: Options) {
       and (last Measurer.page_total returned total and total == page_total)
   }
 
-  // It prints the board for the accepted counts and the user's target and lists, and nothing else.
-  claim before together.parse_all(texts) { texts == options.together.map(list => list.text()) }
-  claim before together.check_numbers(lists, scenes) {
-    (last together.parse_all returned chosen and identical(chosen, lists))
-      and (last Breakdown.accept returned checked and checked.scenes == scenes)
-  }
-
-  claim before io.write_stdout(_) { together.check_numbers returned _ }
-  claim before board.strip_board(accepted, target, lists) {
-    target == options.target.length
-      and (last together.parse_all returned chosen and identical(chosen, lists))
-      and (last Breakdown.accept returned checked and checked == accepted)
-  }
-
-  // If there's a calendar, it's the dated board, for the calendar that was read from its file.
-  claim before calendar_file.parse(text, scenes) {
-    (last io.read_text returned given and given == text)
-      and (last Breakdown.accept returned checked and checked.scenes == scenes)
-  }
-
-  claim before board.dated_board(accepted, target, calendar, lists) {
-    target == options.target.length
-      and (last together.parse_all returned chosen and identical(chosen, lists))
-      and (last Breakdown.accept returned checked and checked == accepted)
-      and (last calendar_file.parse returned given and identical(given, calendar))
-  }
-
-  claim before io.write_stdout(output) {
-    if options.calendars.is_empty() {
-      last board.strip_board returned text and text == output
-    } else {
-      last board.dated_board returned text and text == output
-    }
-  }
-
-  // There's no board unless as many calendars were read as were given.
-  claim if succeeds { calendar_file.parse.calls.size == options.calendars.size }
-
-  claim never uses Stdout except [io.write_stdout]
-  claim if options.calendars.is_empty() {
-    io.read_text.calls.size <= 1
-      and calendar_file.parse never called
-      and board.dated_board never called
-  }
-
   claim if succeeds {
-    if options.calendars.is_empty() {
-      last board.strip_board returned text and io.printed() == text.bytes
-    } else {
-      last board.dated_board returned text and io.printed() == text.bytes
-    }
+    last Breakdown.accept returned accepted and accepted == result
   }
 
-  // Any warnings about the accepted counts go to standard error, once, and nothing else does.
-  claim before warnings.about(counts) {
-    last Breakdown.accept returned checked and checked == counts
+  script = Script.parse(io.read_text(file.path()))
+  Breakdown.accept(script.scenes(), script.page_total())
+}
+
+fn warn(script: Breakdown) {
+  claim warnings.about(script).is_empty() or io.print_error called
+  claim before io.print_error(text) {
+    not warnings.about(script).is_empty()
+      and text == warnings.about(script).map(line => "eighths: {line}").join("\n")
   }
 
-  claim after Breakdown.accept(_, _) returned _ { warnings.about called }
-  claim after warnings.about(_) returned lines { lines.is_empty() or io.print_error called }
-  claim before io.print_error(message) {
-    last warnings.about returned lines
-      and not lines.is_empty()
-      and message == lines.map(line => "eighths: {line}").join("\n")
-  }
-
-  claim io.print_error.calls.size <= 1
   claim never uses Stderr except [io.print_error]
 
-  lists = together.parse_all(options.together.map(list => list.text()))
-  text = io.read_text(options.script.path())
-  script = Script.parse(text)
-  accepted = Breakdown.accept(script.scenes(), script.page_total())
-  warned = warnings.about(accepted)
-  if not warned.is_empty() { tell(warned) }
+  messages = warnings.about(script)
+  if not messages.is_empty() { tell(messages) }
+}
 
-  together.check_numbers(lists, accepted.scenes)
-  output = if options.calendars is [file] {
-    calendar = calendar_file.parse(io.read_text(file.path()), accepted.scenes)
-    board.dated_board(accepted, options.target.length, calendar, lists)
-  } else {
-    board.strip_board(accepted, options.target.length, lists)
+// The strip board, which is dated if there's a calendar.
+fn board_for(script: Breakdown, lists: [SceneList], options: Options) -> Text {
+  // There's no board unless the lists' numbers were checked, and each calendar was read.
+  claim before together.check_numbers(checked, scenes) {
+    identical(checked, lists) and scenes == script.scenes
   }
 
-  io.write_stdout(output) catch e { fail OutputLost { cause: e } }
+  claim before calendar_file.parse(text, scenes) {
+    scenes == script.scenes and last io.read_text returned given and given == text
+  }
+
+  claim if succeeds { together.check_numbers returned _ }
+  claim if succeeds { calendar_file.parse.calls.size == options.calendars.size }
+
+  // It's the board for this script, target and lists, and for the calendar that was read.
+  claim if succeeds and options.calendars.is_empty() {
+    board.strip_board(script, options.target.length, lists) returned result
+  }
+
+  claim if succeeds and not options.calendars.is_empty() {
+    last calendar_file.parse returned calendar
+      and board.dated_board(script, options.target.length, calendar, lists) returned result
+  }
+
+  claim if options.calendars.is_empty() {
+    calendar_file.parse never called and board.dated_board never called
+  }
+
+  together.check_numbers(lists, script.scenes)
+  [file] = options.calendars else return board.strip_board(script, options.target.length, lists)
+  calendar = calendar_file.parse(io.read_text(file.path()), script.scenes)
+  board.dated_board(script, options.target.length, calendar, lists)
 }
 
 data OutputLost { cause: io.Error }
