@@ -10,11 +10,12 @@ import ./measurer { Scene }
 import ./schedule { Day, speaks_in }
 import ./together { SceneList }
 
+// A day as the board shows it. It has a date if there's a calendar.
+data BoardDay { day: read Day, date: Date? }
+
 pub fn strip_board(script: Breakdown, target: Eighths, lists: [SceneList] = []) -> Text {
   claim if schedule.plan_with(script, target, lists) returns days {
-    succeeds
-      and result.line_list()
-        == written_board(script, days, [], target, Columns.fitting(script.scenes))
+    succeeds and result.line_list() == written_undated_board(script, days, target)
   } else {
     fails
   }
@@ -30,7 +31,8 @@ pub fn strip_board(script: Breakdown, target: Eighths, lists: [SceneList] = []) 
     every byte in result.bytes { byte == '\n' or byte >= ' ' and byte != 127 }
   }
 
-  text_of(board_lines(script, schedule.plan_with(script, target, lists), [], target))
+  planned = schedule.plan_with(script, target, lists)
+  text_of(board_lines(script, planned.map(day => BoardDay { day, date: none }), target))
 }
 
 // The same days in date order, with what the calendar adds below them.
@@ -67,25 +69,27 @@ pub fn dated_board(
 
   planned = schedule.plan_with(script, target, lists)
   timetable = dating.timetable(planned, calendar)
-  days = timetable.map(dated => dated.day)
-  dates = timetable.map(dated => dated.date)
-  proof permutation_sum(days, planned, day => day.total)
-  prove every scene in script.scenes { schedule.times_shot(days, scene) == 1 } by {
-    permutation_sum(days, planned, day => day.scenes.count_of(scene))
+  spec reordered = timetable.map(dated => dated.day)
+  proof permutation_sum(reordered, planned, day => day.total)
+  prove every scene in script.scenes { schedule.times_shot(reordered, scene) == 1 } by {
+    permutation_sum(reordered, planned, day => day.scenes.count_of(scene))
   }
 
+  days = timetable.map(dated => BoardDay { day: dated.day, date: dated.date })
   text_of(
-    board_lines(script, days, dates, target)
-      + date_summary(dates, calendar)
+    board_lines(script, days, target)
+      + date_summary(timetable, calendar)
       + day_out_of_days(timetable)
   )
 }
 
-// `dates` has each day's date, or is empty if there's no calendar.
-fn board_lines(script: Breakdown, days: [Day], dates: [Date], target: Eighths) -> List<Text> {
-  proved require schedule.length_of(days) == script.scenes.sum(scene => scene.eighths)
-  proved require every scene in script.scenes { schedule.times_shot(days, scene) == 1 }
-  claim result == written_board(script, days, dates, target, Columns.fitting(script.scenes))
+fn board_lines(script: Breakdown, days: [BoardDay], target: Eighths) -> List<Text> {
+  proved require days.sum(shown => shown.day.total) == script.scenes.sum(scene => scene.eighths)
+  proved require every scene in script.scenes {
+    days.sum(shown => shown.day.scenes.count_of(scene)) == 1
+  }
+
+  claim result == written_board(script, days, target, Columns.fitting(script.scenes))
   claim every scene in script.scenes {
     result.has(written_strip(scene, Columns.fitting(script.scenes)))
   }
@@ -95,19 +99,19 @@ fn board_lines(script: Breakdown, days: [Day], dates: [Date], target: Eighths) -
   columns = Columns.fitting(script.scenes)
 
   var lines = List<Text>()
-  for index, day in days {
-    invariant lines == written_days(days[..index], dates, target, columns)
+  for index, shown in days {
+    invariant lines == written_days(days[..index], target, columns)
     invariant every done in days[..index] {
-      every scene in done.scenes { lines.has(written_strip(scene, columns)) }
+      every scene in done.day.scenes { lines.has(written_strip(scene, columns)) }
     }
 
     invariant every line in lines { is_one_line(line) }
 
-    lines.append(day_lines(index + 1, day, dates.get(index), target, columns))
+    lines.append(day_lines(index + 1, shown.day, shown.date, target, columns))
   }
 
   prove every scene in script.scenes {
-    any day in days { day.scenes.has(scene) }
+    any shown in days { shown.day.scenes.has(scene) }
   }
 
   lines.append(summary(script, days, target))
@@ -168,22 +172,23 @@ fn day_total(day: Day) -> Text {
   "Pages: {lengths.format(day.total)}"
 }
 
-fn summary(script: Breakdown, days: [Day], target: Eighths) -> List<Text> {
-  proved require schedule.length_of(days) == script.scenes.sum(scene => scene.eighths)
+fn summary(script: Breakdown, days: [BoardDay], target: Eighths) -> List<Text> {
+  proved require days.sum(shown => shown.day.total) == script.scenes.sum(scene => scene.eighths)
   claim result == written_summary(script, days.size, target)
   claim every line in result { is_one_line(line) }
 
   [
     "{script.scenes.size.with_noun("scene", "scenes")} in {days.size.with_noun("day", "days")}",
     "Daily target: {lengths.format(target)}",
-    "Script pages: {lengths.format(days.sum(day => day.total))}",
+    "Script pages: {lengths.format(days.sum(shown => shown.day.total))}",
   ]
 }
 
-fn date_summary(dates: [Date], calendar: Calendar) -> List<Text> {
-  claim result == written_date_summary(dates, calendar)
+fn date_summary(timetable: [DatedDay], calendar: Calendar) -> List<Text> {
+  claim result == written_date_summary(timetable, calendar)
   claim every line in result { is_one_line(line) }
 
+  dates = timetable.map(dated => dated.date)
   last = dates.last() else return []
   idle = calendar.shoot()
     .count(date => date < last and not calendar.is_off(date) and not dates.has(date))
@@ -329,18 +334,17 @@ spec fn written_strip(scene: Scene, columns: Columns) -> [u8] {
 
 spec fn written_board(
   script: Breakdown,
-  days: [Day],
-  dates: [Date],
+  days: [BoardDay],
   target: Int,
   columns: Columns,
 ) -> [List<u8>] {
-  written_days(days, dates, target, columns) + written_summary(script, days.size, target)
+  written_days(days, target, columns) + written_summary(script, days.size, target)
 }
 
-spec fn written_days(days: [Day], dates: [Date], target: Int, columns: Columns) -> [List<u8>] {
+spec fn written_days(days: [BoardDay], target: Int, columns: Columns) -> [List<u8>] {
   last = days.last() else return []
-  written_days(days[..days.size - 1], dates, target, columns)
-    + written_day(days.size, last, dates.get(days.size - 1), target, columns)
+  written_days(days[..days.size - 1], target, columns)
+    + written_day(days.size, last.day, last.date, target, columns)
 }
 
 spec fn written_day(
@@ -385,20 +389,25 @@ spec fn written_summary(script: Breakdown, days: Int, target: Int) -> [List<u8>]
   ]
 }
 
+spec fn written_undated_board(script: Breakdown, planned: [Day], target: Int) -> [List<u8>] {
+  days = planned.map(day => BoardDay { day, date: none })
+  written_board(script, days, target, Columns.fitting(script.scenes))
+}
+
 spec fn written_dated_board(
   script: Breakdown,
   timetable: [DatedDay],
   target: Int,
   calendar: Calendar,
 ) -> [List<u8>] {
-  days = timetable.map(dated => dated.day)
-  dates = timetable.map(dated => dated.date)
-  written_board(script, days, dates, target, Columns.fitting(script.scenes))
-    + written_date_summary(dates, calendar)
+  days = timetable.map(dated => BoardDay { day: dated.day, date: dated.date })
+  written_board(script, days, target, Columns.fitting(script.scenes))
+    + written_date_summary(timetable, calendar)
     + written_day_out_of_days(timetable)
 }
 
-spec fn written_date_summary(dates: [Date], calendar: Calendar) -> [List<u8>] {
+spec fn written_date_summary(timetable: [DatedDay], calendar: Calendar) -> [List<u8>] {
+  dates = timetable.map(dated => dated.date)
   last = dates.last() else return []
   idle = calendar.first.through(calendar.last).count(date => {
     is_working_date(calendar, date) and epoch_day(date) < epoch_day(last) and not dates.has(date)
