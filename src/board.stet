@@ -149,10 +149,10 @@ fn day_lines(number: Int, day: Day, date: Date?, target: Eighths, columns: Colum
   }
 
   cast = day.cast_list()
-  if not cast.is_empty() { lines.push("  Cast: {listed(cast)}") }
+  if not cast.is_empty() { lines.push("  Cast: {comma_list(cast)}") }
 
-  warning = if day.total > target { " (one scene, over the target)" } else { "" }
-  lines.push("  {day_total(day)}{warning}")
+  over_mark = if day.total > target { " (one scene, over the target)" } else { "" }
+  lines.push("  {day_total(day)}{over_mark}")
   lines.push("")
   lines
 }
@@ -162,7 +162,7 @@ fn day_heading(number: Int, day: Day, date: Date?) -> Text {
   claim is_one_line(result)
 
   when = if date is some(given) { ", {calendar.weekday(given).label} {given}" } else { "" }
-  "DAY {number}{when}: {listed(Set.of(day.scenes.map(scene => scene.location)).keys())}"
+  "DAY {number}{when}: {comma_list(Set.of(day.scenes.map(scene => scene.location)).keys())}"
 }
 
 fn day_total(day: Day) -> Text {
@@ -246,7 +246,7 @@ fn actor_line(name: Text, timetable: [DatedDay]) -> Text {
       and not speaks_in(dated.day.scenes, name)
   })
 
-  "  {listed([name])}: start {start}, finish {finish}, work {worked.size}, hold {hold}"
+  "  {comma_list([name])}: start {start}, finish {finish}, work {worked.size}, hold {hold}"
 }
 
 // The widths are the same for all the days, so that the columns line up down the board.
@@ -271,7 +271,7 @@ fn strip(scene: Scene, columns: Columns) -> Text {
   var line = "  {padded_cell(scene.number, columns.number)}"
   line.add("  {padded_cell(scene.heading, columns.heading)}")
   line.add("  {" ".repeat(columns.length - length.size)}{length}")
-  if not scene.cast.is_empty() { line.add("  {listed(scene.cast)}") }
+  if not scene.cast.is_empty() { line.add("  {comma_list(scene.cast)}") }
   line
 }
 
@@ -301,7 +301,7 @@ fn cell(text: Str) -> Text {
   printf.replace_control_chars(kept)
 }
 
-fn listed(names: [Text]) -> Text {
+fn comma_list(names: [Text]) -> Text {
   claim is_one_line(result)
   claim if is_plain(names.join(", ")) { result == names.join(", ") }
 
@@ -321,7 +321,7 @@ spec fn is_plain(text: Str) -> Bool {
 
 spec fn written_strip(scene: Scene, columns: Columns) -> [u8] {
   length = lengths.written(scene.eighths)
-  cast = if scene.cast.is_empty() { [] } else { "  ".bytes + listed(scene.cast) }
+  cast = if scene.cast.is_empty() { [] } else { "  ".bytes + comma_list(scene.cast) }
   "  ".bytes
     + padded_cell(scene.number, columns.number)
     + "  "
@@ -355,11 +355,15 @@ spec fn written_day(
   columns: Columns,
 ) -> [List<u8>] {
   total = day.scenes.sum(scene => scene.eighths)
-  warning = if total > target { " (one scene, over the target)" } else { "" }
+  over_mark = if total > target { " (one scene, over the target)" } else { "" }
   [written_heading(number, day, date)]
     + day.scenes.map(scene => written_strip(scene, columns))
-    + (if day.cast_list().is_empty() { [] } else { ["  Cast: ".bytes + listed(day.cast_list())] })
-    + ["  Pages: ".bytes + lengths.written(total) + warning, []]
+    + (if day.cast_list().is_empty() {
+      []
+    } else {
+      ["  Cast: ".bytes + comma_list(day.cast_list())]
+    })
+    + ["  Pages: ".bytes + lengths.written(total) + over_mark, []]
 }
 
 spec fn written_heading(number: Int, day: Day, date: Date?) -> [u8] {
@@ -373,7 +377,7 @@ spec fn written_heading(number: Int, day: Day, date: Date?) -> [u8] {
     + signed_decimal(number)
     + when
     + ": "
-    + listed(Set.of(day.scenes.map(scene => scene.location)).keys())
+    + comma_list(Set.of(day.scenes.map(scene => scene.location)).keys())
 }
 
 spec fn written_weekday(date: Date) -> [u8] {
@@ -432,7 +436,7 @@ spec fn written_actor_line(name: Text, timetable: [DatedDay]) -> [u8] {
   })
 
   "  ".bytes
-    + listed([name])
+    + comma_list([name])
     + ": start "
     + date_text(start)
     + ", finish "

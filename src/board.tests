@@ -138,12 +138,12 @@ test "whatever the names, each day lists its own strips, cast and total" (
     places = Set.of(scenes.map(scene => scene.place)).keys()
     cast = Set.of(scenes.flat_map(scene => scene.cast)).keys().sorted_by(name => name.text)
     total = scenes.sum(scene => Int(scene.eighths))
-    warning = if total > target { " (one scene, over the target)" } else { "" }
+    over_mark = if total > target { " (one scene, over the target)" } else { "" }
 
     var expected: List<Text> = ["DAY {index + 1}: {odd_list(places)}"]
     expected.append(numbers.map(number => strips[number]))
     if not cast.is_empty() { expected.push("  Cast: {odd_list(cast)}") }
-    expected.push("  Pages: {lengths.format(total)}{warning}")
+    expected.push("  Pages: {lengths.format(total)}{over_mark}")
     expect block == expected.join("\n")
     expect total <= target or scenes.size == 1
     shot.extend(numbers)
@@ -217,15 +217,15 @@ fn Rule.typed(self) -> Text {
   }
 }
 
-fn Rule.lists(self, date: Int) -> Bool {
+fn Rule.holds(self, date: Int) -> Bool {
   @item.holds(date) or @second is some(second) and second.holds(date)
 }
 
 fn can_have(subject: Subject, date: Int, rules: [Rule]) -> Bool {
   own = rules.filter(rule => rule.subject == subject)
   only = own.filter(rule => rule.is_only and subject != :crew)
-  not own.any(rule => not only.has(rule) and rule.lists(date))
-    and (only.is_empty() or only.any(rule => rule.lists(date)))
+  not own.any(rule => not only.has(rule) and rule.holds(date))
+    and (only.is_empty() or only.any(rule => rule.holds(date)))
 }
 
 // Whether a day of the undated board, or the whole board, has this subject in it.

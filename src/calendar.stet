@@ -50,7 +50,7 @@ pub fn Weekday.through(self, last: Weekday) -> List<Weekday> {
 pub fn Calendar.shoot(self) -> List<Date> { @first.through(@last) }
 
 pub fn Calendar.is_off(self, date: Date) -> Bool {
-  claim result == lists(@off, date)
+  claim result == is_in_spans(@off, date)
 
   covers(@off, date)
 }
@@ -62,7 +62,7 @@ pub fn Availability.allows(self, date: Date) -> Bool {
 }
 
 fn covers(spans: [Span], date: Date) -> Bool {
-  claim result == lists(spans, date)
+  claim result == is_in_spans(spans, date)
 
   spans.any(span => match span {
     :range(first, last) => first <= date <= last
@@ -76,7 +76,7 @@ spec fn days_until(from: Weekday, day: Weekday) -> Int { (Int(day) - Int(from) +
 
 pub spec fn is_working_date(calendar: Calendar, date: Date) -> Bool {
   epoch_day(calendar.first) <= epoch_day(date) <= epoch_day(calendar.last)
-    and not lists(calendar.off, date)
+    and not is_in_spans(calendar.off, date)
 }
 
 pub spec fn can_have(calendar: Calendar, kind: Kind, name: Text, date: Date) -> Bool {
@@ -86,11 +86,11 @@ pub spec fn can_have(calendar: Calendar, kind: Kind, name: Text, date: Date) -> 
 }
 
 pub spec fn is_available(availability: Availability, date: Date) -> Bool {
-  if lists(availability.never_on, date) { return false }
-  availability.only.size == 0 or lists(availability.only, date)
+  if is_in_spans(availability.never_on, date) { return false }
+  availability.only.size == 0 or is_in_spans(availability.only, date)
 }
 
-pub spec fn lists(spans: [Span], date: Date) -> Bool {
+pub spec fn is_in_spans(spans: [Span], date: Date) -> Bool {
   any span in spans {
     match span {
       :range(first, last) => epoch_day(first) <= epoch_day(date) <= epoch_day(last)

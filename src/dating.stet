@@ -1,6 +1,6 @@
 // Puts the shooting days on a calendar.
 import time { Date, epoch_day }
-import ./calendar { Calendar, Need, can_have, is_available, is_working_date, lists }
+import ./calendar { Calendar, Need, can_have, is_available, is_working_date, is_in_spans }
 import ./matching
 import ./measurer
 import ./schedule { Day }
@@ -89,7 +89,7 @@ fn open_dates(days: [Day], calendar: Calendar) -> List<List<Bool>> {
     invariant every index, day in days {
       every at, date in shoot {
         open[index][at]
-          == (not lists(calendar.off, date) and every done, its in calendar.availability {
+          == (not is_in_spans(calendar.off, date) and every done, its in calendar.availability {
             if not _rest.has(done) and is_needed(day, done) { is_available(its, date) }
           })
       }

@@ -181,10 +181,10 @@ test "a drawn script's board has each scene once, under its location and with it
         }
       }
 
-      warning = if day_sum > target { " (one scene, over the target)" } else { "" }
+      over_mark = if day_sum > target { " (one scene, over the target)" } else { "" }
       expect lines[0] == "DAY {index + 1}: {locations.keys().join(", ")}"
       expect cast.is_empty() or lines.has("  Cast: {cast.keys().sorted().join(", ")}")
-      expect lines[lines.size - 1] == "  Pages: {lengths.format(day_sum)}{warning}"
+      expect lines[lines.size - 1] == "  Pages: {lengths.format(day_sum)}{over_mark}"
       script_sum += day_sum
     }
 
