@@ -5,13 +5,13 @@ part of schedule
 pub data Overfull { days: List<LongDay>, target: Eighths }
 
 // `kept_whole` has its locations of several scenes that fit in one day, and so can't be split.
-pub data LongDay { length: Eighths, listed: List<Scene>, kept_whole: List<Text> }
+pub data LongDay { length: Eighths, listed_scenes: List<Scene>, kept_whole: List<Text> }
 
 // A message for each day.
 pub fn Overfull.messages(self) -> List<Text> { @days.map(day => day.message(@target)) }
 
 fn LongDay.message(self, target: Eighths) -> Text {
-  claim every scene in @listed { measurer.has_line_for(result, scene) }
+  claim every scene in @listed_scenes { measurer.has_line_for(result, scene) }
 
   var text = "these scenes can't be shot together, since their day would be "
     + "{lengths.format(@length)}, which is over the target of {lengths.format(target)}"
@@ -21,7 +21,7 @@ fn LongDay.message(self, target: Eighths) -> Text {
     text.add("as a location that fits in one day is never split")
   }
 
-  "{text}:{measurer.label_lines(@listed)}"
+  "{text}:{measurer.label_lines(@listed_scenes)}"
 }
 
 // The usual plan, unless that splits a list.
@@ -65,10 +65,10 @@ fn regroup(script: Breakdown, target: Eighths, lists: [SceneList]) -> List<Day> 
     if is_sound(rival, script, target, lists) { succeeds }
   }
 
-  listed = SceneList { numbers: Set.of(lists.flat_map(list => list.numbers.keys())) }
-  loose = long_locations(script, target, listed)
+  listed_numbers = Set.of(lists.flat_map(list => list.numbers.keys()))
+  deferred = deferred_locations(script, target, listed_numbers)
 
-  var parts = days_by_location(script, target, loose)
+  var parts = days_by_location(script, target, deferred)
   spec before = parts
 
   // A location that fits in one day is one part by now, so a list takes all of it.
@@ -96,24 +96,25 @@ fn regroup(script: Breakdown, target: Eighths, lists: [SceneList]) -> List<Day> 
   too_long = parts.filter(part => part.total > target and part.scenes.size > 1)
   if not too_long.is_empty() {
     proof no_plan_holds(too_long[0], parts, script, target, lists)
-    days =
-      too_long.sorted_by(part => part.opening().index).map(part => part.long_day(listed, loose))
+    days = too_long
+      .sorted_by(part => part.opening().index)
+      .map(part => part.long_day(listed_numbers, deferred))
     fail Overfull { days, target }
   }
 
-  var days = fill_days(parts, loose, target)
-  order_strips(edit days, listed)
+  var days = fill_days(parts, deferred, target)
+  order_strips(edit days, listed_numbers)
   days
 }
 
-// Packs the parts at each of the loose locations, and then joins those that are short enough.
-fn fill_days(take parts: List<Day>, loose: Set<Text>, target: Eighths) -> List<Day> {
+// Packs the parts at each of the deferred locations, and then joins those that are short enough.
+fn fill_days(take parts: List<Day>, deferred: Set<Text>, target: Eighths) -> List<Day> {
   proved require every part in parts { keeps_to(part, target) }
   claim splits_nothing(result, old parts)
   claim every day in result { keeps_to(day, target) }
   claim is_compact(result, target)
 
-  for location in loose {
+  for location in deferred {
     invariant splits_nothing(parts, old parts)
     invariant every part in parts { keeps_to(part, target) }
 
@@ -128,7 +129,7 @@ fn fill_days(take parts: List<Day>, loose: Set<Text>, target: Eighths) -> List<D
   pack(parts, target)
 }
 
-fn order_strips(edit days: List<Day>, listed: SceneList) {
+fn order_strips(edit days: List<Day>, listed_numbers: Set<Text>) {
   claim splits_nothing(days, old days)
   claim days.size == (old days).size
   claim every index, day in days {
@@ -136,36 +137,36 @@ fn order_strips(edit days: List<Day>, listed: SceneList) {
   }
 
   for edit day in days {
-    if day.holds(listed) { day.sort_strips() }
+    if day.scenes.any(scene => listed_numbers.has(scene.number)) { day.sort_strips() }
   }
 }
 
-// The listed scenes' locations that don't fit in one day, in script order.
-fn long_locations(script: Breakdown, target: Eighths, listed: SceneList) -> Set<Text> {
+// The listed scenes' locations that don't fit in one day, in script order. Packing them is deferred
+// until the lists are joined, so that a list can take any of their scenes.
+fn deferred_locations(script: Breakdown, target: Eighths, listed_numbers: Set<Text>) -> Set<Text> {
   claim every location in result { length_at(script.scenes, location) > target }
 
   claim every scene in script.scenes {
-    if listed.numbers.has(scene.number) and length_at(script.scenes, scene.location) > target {
+    if listed_numbers.has(scene.number) and length_at(script.scenes, scene.location) > target {
       result.has(scene.location)
     }
   }
 
   by_location = script.scenes.group_by(scene => scene.location)
-  var long = Set<Text>()
+  var deferred = Set<Text>()
   for location, scenes in by_location {
     invariant every scene in script.scenes {
-      if listed.numbers.has(scene.number) and length_at(script.scenes, scene.location) > target {
-        _rest.has(scene.location) or long.has(scene.location)
+      if listed_numbers.has(scene.number) and length_at(script.scenes, scene.location) > target {
+        _rest.has(scene.location) or deferred.has(scene.location)
       }
     }
 
     prove scenes.sum(scene => scene.eighths) == length_at(script.scenes, location)
-    if scenes.any(scene => listed.has(scene)) and scenes.sum(scene => scene.eighths) > target {
-      long.add(location)
-    }
+    is_listed = scenes.any(scene => listed_numbers.has(scene.number))
+    if is_listed and scenes.sum(scene => scene.eighths) > target { deferred.add(location) }
   }
 
-  long
+  deferred
 }
 
 // Makes one part of all those that have a scene of this list, however long that is.
@@ -227,14 +228,15 @@ fn Day.sort_strips(edit self) {
   @scenes.sort_by(scene => order.key(scene))
 }
 
-fn Day.long_day(self, listed: SceneList, loose: Set<Text>) -> LongDay {
+fn Day.long_day(self, listed_numbers: Set<Text>, deferred: Set<Text>) -> LongDay {
   scenes = @scenes.sorted_by(scene => scene.index)
   kept_whole = scenes
     .group_by(scene => scene.location)
-    .filter((location, there) => there.size > 1 and not loose.has(location))
+    .filter((location, there) => there.size > 1 and not deferred.has(location))
     .keys()
 
-  LongDay { length: @total, listed: scenes.filter(scene => listed.has(scene)), kept_whole }
+  listed_scenes = scenes.filter(scene => listed_numbers.has(scene.number))
+  LongDay { length: @total, listed_scenes, kept_whole }
 }
 
 // Puts some scenes in script order, except that each location's all follow its first.

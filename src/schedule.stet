@@ -33,12 +33,13 @@ pub fn plan(script: Breakdown, target: Eighths) -> List<Day> {
   // No two days could have been one.
   claim is_compact(result, target)
 
-  pack(days_by_location(script, target, Set()), target)
+  pack(days_by_location(script, target), target)
 }
 
-// The `loose` locations aren't packed yet, so each of their scenes is a day.
-fn days_by_location(script: Breakdown, target: Eighths, loose: Set<Text>) -> List<Day> {
-  proved require every location in loose { length_at(script.scenes, location) > target }
+// Packs each location's scenes into days. A `deferred` location is left for the caller to pack, so
+// each of its scenes is a day.
+fn days_by_location(script: Breakdown, target: Eighths, deferred: Set<Text> = Set()) -> List<Day> {
+  proved require every location in deferred { length_at(script.scenes, location) > target }
   claim every scene: Scene { times_shot(result, scene) == script.scenes.count_of(scene) }
   claim every day in result { keeps_to(day, target) }
   claim length_of(result) == script.scenes.sum(scene => scene.eighths)
@@ -46,7 +47,7 @@ fn days_by_location(script: Breakdown, target: Eighths, loose: Set<Text>) -> Lis
     if length_at(script.scenes, location) <= target { days_at(result, location) <= 1 }
   }
 
-  claim every day in result { is_at_one_location(day, loose) }
+  claim every day in result { is_at_one_location(day, deferred) }
 
   by_location = script.scenes.group_by(scene => scene.location)
   proof sum_by_groups(script.scenes, scene => scene.location, by_location, scene => scene.eighths)
@@ -70,10 +71,10 @@ fn days_by_location(script: Breakdown, target: Eighths, loose: Set<Text>) -> Lis
         + _rest.entry_list().sum(group => group.value.sum(scene => scene.eighths))
       == script.scenes.sum(scene => scene.eighths)
 
-    invariant every day in days { is_at_one_location(day, loose) }
+    invariant every day in days { is_at_one_location(day, deferred) }
 
     singles = day_for_each(scenes)
-    packed = if loose.has(place) { singles } else { pack(singles, target) }
+    packed = if deferred.has(place) { singles } else { pack(singles, target) }
     prove scenes.sum(scene => scene.eighths) == length_at(script.scenes, place)
     prove every location: Text { location == place or days_at(packed, location) == 0 }
     prove if length_at(script.scenes, place) <= target { days_at(packed, place) <= 1 }
@@ -133,10 +134,10 @@ pub spec fn is_compact(days: [Day], target: Int) -> Bool {
   }
 }
 
-spec fn is_at_one_location(day: Day, loose: Set<Text>) -> Bool {
+spec fn is_at_one_location(day: Day, deferred: Set<Text>) -> Bool {
   every scene in day.scenes {
     scene.location == day.scenes[0].location
-      and (day.scenes.size == 1 or not loose.has(scene.location))
+      and (day.scenes.size == 1 or not deferred.has(scene.location))
   }
 }
 

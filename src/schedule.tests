@@ -55,7 +55,7 @@ fn planned_at(target: Eighths, locations: Str, lists: [Str]) -> Text {
   planned(target, locations.words().map(location => (location, "A", 1)), lists)
 }
 
-test "a list's scenes share a day, and the days stay in script order" {
+test "a list's scenes share a day, and the other scenes fill the rest" {
   expect planned_at(2, "A B C D E", ["4,2"]) == "1 3 | 2 4 | 5"
   expect planned_at(2, "A B C D", ["4,1", "3,2"]) == "1 4 | 2 3"
   expect planned_at(2, "A B A C D A", ["5,6"]) == "1 3 | 2 4 | 5 6"
@@ -94,7 +94,10 @@ test "a location that takes several days may be split anywhere" {
 fn refused_at(target: Eighths, locations: Str, lists: [Str]) -> Text {
   planned_at(target, locations, lists) catch Overfull(e) {
     e.days
-      .map(long => "{long.length}: {(long.listed.map(s => s.number) + long.kept_whole).join(" ")}")
+      .map(day => {
+        named = day.listed_scenes.map(scene => scene.number) + day.kept_whole
+        "{day.length}: {named.join(" ")}"
+      })
       .join(" | ")
   }
 }
@@ -198,7 +201,7 @@ test "lists get a sound plan if any way allows them, and the usual one if that d
       // Each day that's named has whole lists, which can't be done even without the others.
       expect not overfull.days.is_empty()
       for day in overfull.days {
-        named = day.listed.map(scene => Int(scene.index) + 1)
+        named = day.listed_scenes.map(scene => Int(scene.index) + 1)
         own = numbers.filter(list => list.any(number => named.has(number)))
         expect named == Set.of(own.flatten()).keys().sorted()
         expect not all_ways(6).any(way => is_allowed(way, script.scenes, target, own))
