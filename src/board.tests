@@ -1,4 +1,5 @@
 import ./calendar_file
+import ./fixtures { Sketch, breakdown_of }
 import ./measurer { Script }
 
 fn board_for(text: Str, target: Eighths) -> Text {
@@ -88,21 +89,16 @@ type SmallCount = Int where 1 <= it <= 100
 data OddScene { suffix: OddName?, place: OddName, cast: List<OddName>, eighths: SmallCount }
 
 fn odd_breakdown(drawn: [OddScene]) -> Breakdown {
-  var scenes = List<Scene>()
-  for index, odd in drawn {
-    scenes.push(Scene {
-      index,
+  breakdown_of(List.filled_by(drawn.size, index => {
+    odd = drawn[index]
+    Sketch {
       number: "{index}#{odd.suffix?.text else ""}",
       heading: "INT. {odd.place.text}",
       location: odd.place.text,
       cast: odd.cast.map(name => "{name.text}"),
-      lines: odd.eighths,
       eighths: odd.eighths,
-    })
-  }
-
-  total = measurer.PageTotal { lines: scenes.sum(scene => scene.lines), lines_per_page: 8 }
-  Breakdown.accept(scenes, total)
+    }
+  }))
 }
 
 fn odd_list(names: [OddName]) -> Text { names.map(name => name.in_list).join(", ") }
@@ -183,12 +179,13 @@ data TinyScene { place: Place, cast: [Actor?; 2], eighths: Tiny }
 
 const weekdays = ["Mon", "Tue", "Wed", "Thu", "Fri", "Sat", "Sun"]
 
-fn march(day: Int) -> Text { "2027-03-{day.zero_pad(2)}" }
+// The model writes its own dates, so that it doesn't share the board's way of writing them.
+fn typed_date(day: Int) -> Text { "2027-03-{day.zero_pad(2)}" }
 
 fn Item.typed(self) -> Text {
   match self {
-    :single(day) => march(day)
-    :between(one, other) => "{march(min(one, other))} to {march(max(one, other))}"
+    :single(day) => typed_date(day)
+    :between(one, other) => "{typed_date(min(one, other))} to {typed_date(max(one, other))}"
     :weekly(index) => weekdays[index]
     :weekly_between(first, last) => "{weekdays[first]} to {weekdays[last]}"
   }
@@ -237,24 +234,9 @@ fn involves(block: Str, subject: Subject) -> Bool {
   }
 }
 
-fn tiny_breakdown(drawn: [TinyScene]) -> Breakdown {
-  scenes = List.filled_by(drawn.size, index => {
-    tiny = drawn[index]
-    location = tiny.place.name.upper_ascii()
-    cast = tiny.cast.filter_map(actor => actor?.name.upper_ascii())
-    Scene {
-      index,
-      number: "{index + 1}",
-      heading: "",
-      location,
-      cast,
-      lines: 1,
-      eighths: tiny.eighths,
-    }
-  })
-
-  total = measurer.PageTotal { lines: drawn.sum(tiny => Int(tiny.eighths)), lines_per_page: 8 }
-  Breakdown.accept(scenes, total)
+fn TinyScene.sketch(self) -> Sketch {
+  cast = @cast.filter_map(actor => actor?.name.upper_ascii())
+  Sketch { location: @place.name.upper_ascii(), cast, lines: 1, eighths: @eighths }
 }
 
 // The board, made from the undated one's days and summary, if `way` has each day's date.
@@ -263,7 +245,7 @@ fn model_board(blocks: [Text], way: [Int], first: Int, rules: [Rule]) -> Text {
   for index, date in way.sorted() {
     block = blocks[way.find(date) else panic("it's from that list")]
     text.add(
-      "DAY {index + 1}, {weekdays[(date - 1) % 7]} {march(date)}:{block.cut(':').1 else ""}\n\n"
+      "DAY {index + 1}, {weekdays[(date - 1) % 7]} {typed_date(date)}:{block.cut(':').1 else ""}\n\n"
     )
     for actor in Actor.all {
       if involves(block, :actor(actor)) { worked.get_or_insert(actor, []).push(date) }
@@ -273,14 +255,16 @@ fn model_board(blocks: [Text], way: [Int], first: Int, rules: [Rule]) -> Text {
   last = way.max() else panic("there's a scene")
   var idle = -way.size
   for date in first..=last { idle += Int(can_have(:crew, date, rules)) }
-  text.add("{blocks[way.size]}Last day: {march(last)}\nIdle dates: {idle}\n")
+  text.add("{blocks[way.size]}Last day: {typed_date(last)}\nIdle dates: {idle}\n")
 
   if not worked.is_empty() { text.add("\nDay out of days\n") }
   for actor in Actor.all {
     dates = worked.get(actor) else continue
     (start, finish) = (dates[0], dates[dates.size - 1])
     hold = way.count(date => start <= date <= finish) - dates.size
-    text.add("  {actor.name.upper_ascii()}: start {march(start)}, finish {march(finish)}, ")
+    text.add(
+      "  {actor.name.upper_ascii()}: start {typed_date(start)}, finish {typed_date(finish)}, "
+    )
     text.add("work {dates.size}, hold {hold}\n")
   }
 
@@ -293,11 +277,12 @@ test "a dated board is the undated one, in the best of all the ways to date it" 
   drawn_rules: [Rule?; 6],
   first: Tiny,
 ) {
-  script = tiny_breakdown([opening] + others.filter_map(scene => scene))
+  drawn = [opening] + others.filter_map(scene => scene)
+  script = breakdown_of(drawn.map(scene => scene.sketch()))
   undated = strip_board(script, 3)
   blocks = undated.split_text("\n\n").map(block => "{block}")
   rules = drawn_rules.filter_map(rule => rule).filter(rule => involves(undated, rule.subject))
-  text = "{rules.map(rule => rule.typed()).join("")}shoot: {march(first)} to {march(10)}"
+  text = "{rules.map(rule => rule.typed()).join("")}shoot: {typed_date(first)} to {typed_date(10)}"
   calendar = calendar_file.parse(text, script.scenes)
 
   var ways: List<List<Int>> = [[]]

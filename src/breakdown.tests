@@ -1,26 +1,9 @@
+import ./fixtures { Sketch, numbered_scenes }
+
 // Each pair is a scene's lines and its count. A page here has 80 lines, so an eighth is 10.
-fn measured(pairs: [(Size, Int)]) -> List<Scene> {
-  var scenes = List<Scene>()
-  for index, (lines, eighths) in pairs {
-    scenes.push(Scene {
-      index,
-      number: "{index + 1}",
-      heading: "",
-      location: "",
-      cast: [],
-      lines,
-      eighths,
-    })
-  }
-
-  scenes
-}
-
 fn verdict(total_lines: Size, pairs: [(Size, Int)]) -> Text {
-  _ = Breakdown.accept(measured(pairs), PageTotal {
-    lines: total_lines,
-    lines_per_page: 80,
-  }) catch e {
+  scenes = numbered_scenes(pairs.map(((lines, eighths)) => Sketch { lines, eighths }))
+  _ = Breakdown.accept(scenes, PageTotal { lines: total_lines, lines_per_page: 80 }) catch e {
     return "{e.fault.name}: {e.scenes.map(scene => scene.number).join(" ")}"
   }
 

@@ -1,4 +1,4 @@
-fn march(day: Int) -> Date { Date.of(2027, 3, day) else panic("March has no such day") }
+import ./fixtures { march }
 
 // Which dates from Monday the 1st to Sunday the 14th of March are allowed.
 fn allowed(availability: Availability) -> List<Int> {

@@ -1,4 +1,4 @@
-fn march(day: Int) -> Date { Date.of(2027, 3, day) else panic("March has no such day") }
+import ./fixtures { march }
 
 const shoot = "shoot: 2027-03-01 to 2027-03-14\n"
 

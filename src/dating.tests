@@ -1,23 +1,15 @@
 import ./breakdown { Breakdown }
 import ./calendar_file
-import ./measurer { PageTotal, Scene }
+import ./fixtures { script_of }
 
 // Undated, these are the days 1, 2 and then 3 with 4.
 fn film() -> Breakdown {
-  rows: [(Str, Str, Int); 4] = [
+  script_of([
     ("PIER", "MARA TOM", 2),
     ("CAFE", "IDA TOM", 2),
     ("SCHOOL", "COLE MARA", 1),
     ("ROAD", "IDA MARA", 1),
-  ]
-
-  var scenes = List<Scene>()
-  for index, (location, names, eighths) in rows {
-    cast: List<Text> = names.words().map(name => "{name}")
-    scenes.push(Scene { index, number: "", heading: "", location, cast, lines: eighths, eighths })
-  }
-
-  Breakdown.accept(scenes, PageTotal { lines: 6, lines_per_page: 8 })
+  ])
 }
 
 // Each day's first location and its day of March, in a shoot from Monday the 1st to the 14th.

@@ -1,21 +1,4 @@
-// Each row is a scene's location, its cast with spaces between the names, and its eighths.
-fn script_of(rows: [(Str, Str, Int)]) -> Breakdown {
-  var scenes = List<Scene>()
-  for index, (location, names, eighths) in rows {
-    cast: List<Text> = names.words().map(name => "{name}")
-    scenes.push(Scene {
-      index,
-      number: "{index + 1}",
-      heading: "",
-      location,
-      cast,
-      lines: eighths,
-      eighths,
-    })
-  }
-
-  Breakdown.accept(scenes, measurer.PageTotal { lines: rows.sum(row => row.2), lines_per_page: 8 })
-}
+import ./fixtures { script_of }
 
 // The scene numbers, with a bar between days.
 fn planned(target: Eighths, rows: [(Str, Str, Int)], lists: [Str] = []) -> Text {
