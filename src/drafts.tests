@@ -1,5 +1,5 @@
-// Scripts for tests to draw. Each part says how it's typed, and how the rules in NOTES.md measure
-// it.
+// Scripts for tests to draw. Each part says how it's typed, and how the rules in README.md and
+// NOTES.md measure it.
 
 table Emphasis | opens: Str | closes: Str {
   italic       | "*"        | "*"
