@@ -356,13 +356,10 @@ spec fn written_day(
 ) -> [List<u8>] {
   total = day.scenes.sum(scene => scene.eighths)
   over_mark = if total > target { " (one scene, over the target)" } else { "" }
+  cast = day.cast_list()
   [written_heading(number, day, date)]
     + day.scenes.map(scene => written_strip(scene, columns))
-    + (if day.cast_list().is_empty() {
-      []
-    } else {
-      ["  Cast: ".bytes + comma_list(day.cast_list())]
-    })
+    + (if cast.is_empty() { [] } else { ["  Cast: ".bytes + comma_list(cast)] })
     + ["  Pages: ".bytes + lengths.written(total) + over_mark, []]
 }
 
