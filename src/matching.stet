@@ -86,6 +86,8 @@ fn settle_in_order(
     }
 
     own = unsettled.remove(0)
+
+    // The date that this day has just given up is free, so the search can find it again.
     proof left_free(open[day + 1..], closed, unsettled, own)
     found = make_room(wanted, open[day + 1..], edit unsettled, closed)
     prove found is some(earliest) and earliest <= own  // So the panic below can't happen.

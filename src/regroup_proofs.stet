@@ -104,7 +104,7 @@ proof fn joining_is_forced(
         }
       }
     } by {
-      in_script(parts, other, script)
+      in_script(parts, other, script)  // The rival only has days for the script's own scenes.
       if one.scenes.first_where(scene => list.numbers.has(scene.number)) is some(first)
           and other.scenes.first_where(scene => list.numbers.has(scene.number)) is some(second) {
         same_day(rival, first, second, list, script)
